@@ -11,10 +11,14 @@ pub data Rhythm { bits: u8 = 0 }
 
 pub fn Rhythm.has(self, beat: Beat) -> Bool { (@bits >> beat) & 1 == 1 }
 
-pub fn Rhythm.add(edit self, beat: Beat) {
-  claim every other: Beat { @has(other) == (other == beat or old @has(other)) }
+// This rhythm with one beat made a hit or a rest.
+pub fn Rhythm.setting(self, beat: Beat, is_hit: Bool) -> Rhythm {
+  claim every other: Beat {
+    result.has(other) == if other == beat { is_hit } else { @has(other) }
+  }
 
-  @bits |= u8(1) << beat
+  bit = u8(1) << beat
+  Rhythm { bits: if is_hit { @bits | bit } else { @bits & ~bit } }
 }
 
 // How many hits there are.

@@ -1,0 +1,105 @@
+// What has been written down about one exchange, by the player or by the reasoner.
+import ./argument { Exchange, Voice }
+import ./rhythm { Beat, Rhythm, beats_in_bar }
+import ./trick { Trick }
+
+// For a beat, yes is a hit and no is a rest. For a trick, yes names it and no crosses it out.
+pub type Mark = blank | yes | no
+
+pub fn Mark.of(is_so: Bool) -> Mark {
+  if is_so { :yes } else { :no }
+}
+
+// What a click turns this mark into.
+pub table Mark.next(self) -> Mark {
+  :blank => :yes
+  :yes   => :no
+  :no    => :blank
+}
+
+pub fn Mark.allows(self, is_so: Bool) -> Bool { self == :blank or self == Mark.of(is_so) }
+
+// Anything in an exchange that can be marked.
+pub type Cell = beat(voice: Voice, beat: Beat) | trick(trick: Trick)
+
+pub const all_cells: List<Cell> =
+  beats_of(:dancer) + beats_of(:broom) + Trick.all.map(trick => Cell.trick(trick))
+
+fn beats_of(voice: Voice) -> List<Cell> { List.filled_by(beats_in_bar, at => Cell.beat(voice, at)) }
+
+pub fn Cell.is_true_of(self, exchange: Exchange) -> Bool {
+  match self {
+    :beat(voice, beat) => exchange.part(voice).has(beat)
+    :trick(trick) => exchange.trick == trick
+  }
+}
+
+// The marks on one voice's beats.
+pub type Line { pub readonly hits: Rhythm = Rhythm {}, pub readonly rests: Rhythm = Rhythm {} }
+  claim @hits.bits & @rests.bits == 0
+
+pub fn Line.mark(self, beat: Beat) -> Mark {
+  if @hits.has(beat) { :yes } else if @rests.has(beat) { :no } else { :blank }
+}
+
+fn Line.written(self, beat: Beat, mark: Mark) -> Line {
+  Line { hits: @hits.setting(beat, mark == :yes), rests: @rests.setting(beat, mark == :no) }
+}
+
+pub type Notes {
+  dancer: Line = Line {},
+  broom: Line = Line {},
+  pub readonly named: Trick? = none,
+  crossed_out: [Bool; 4] = [false; 4],
+}
+
+pub fn Notes.new() -> Notes { Notes {} }
+
+pub fn Notes.line(self, voice: Voice) -> read Line {
+  if voice == :dancer { @dancer } else { @broom }
+}
+
+pub fn Notes.mark(self, cell: Cell) -> Mark {
+  match cell {
+    :beat(voice, beat) => @line(voice).mark(beat)
+    :trick(trick) if @named == trick => :yes
+    :trick(trick) => if @crossed_out[Int(trick)] { :no } else { :blank }
+  }
+}
+
+// A reply has one name, so naming a trick rubs out the name that was there.
+pub fn Notes.write(edit self, cell: Cell, mark: Mark) {
+  claim @mark(cell) == mark
+  claim every voice: Voice {
+    every beat: Beat {
+      other = Cell.beat(voice, beat)
+      other == cell or @mark(other) == old @mark(other)
+    }
+  }
+
+  match cell {
+    :beat(:dancer, beat) => @dancer = @dancer.written(beat, mark)
+    :beat(:broom, beat) => @broom = @broom.written(beat, mark)
+    :trick(trick) => {
+      @crossed_out[Int(trick)] = mark == :no
+      if mark == :yes { @named = trick } else if @named == trick { @named = none }
+    }
+  }
+}
+
+// Whether there's still something to find out here. Once a trick is named, the others are settled.
+pub fn Notes.is_open(self, cell: Cell) -> Bool {
+  @mark(cell) == :blank and not (cell is :trick(_) and @named is not none)
+}
+
+// Whether every mark is true of the exchange.
+pub spec fn Notes.agree_with(self, exchange: Exchange) -> Bool {
+  (every beat: Beat { @line(:dancer).mark(beat).allows(exchange.taps.has(beat)) })
+    and (every beat: Beat { @line(:broom).mark(beat).allows(exchange.knocks().has(beat)) })
+    and (every trick: Trick { @mark(:trick(trick)).allows(exchange.trick == trick) })
+}
+
+// Whether the hits and the trick are just those of the exchange. Nobody has to mark the rests.
+pub fn Notes.spell_out(self, exchange: Exchange) -> Bool {
+  @dancer.hits == exchange.taps and @broom.hits == exchange.knocks() and @named == exchange.trick
+}
