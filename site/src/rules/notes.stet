@@ -53,7 +53,9 @@ pub type Notes {
   crossed_out: [Bool; 4] = [false; 4],
 }
 
-pub fn Notes.new() -> Notes { Notes {} }
+pub fn Notes.new(taps: Rhythm = Rhythm {}, knocks: Rhythm = Rhythm {}) -> Notes {
+  Notes { dancer: Line { hits: taps }, broom: Line { hits: knocks } }
+}
 
 pub fn Notes.line(self, voice: Voice) -> read Line {
   if voice == :dancer { @dancer } else { @broom }

@@ -1,0 +1,110 @@
+// A sheet is a puzzle's clues, with notes on every exchange.
+import ./argument { Exchange, Half, Voice }
+import ./clash { Clash, first_clash }
+import ./clues { Clues }
+import ./notes { Cell, Mark, Notes }
+import ./rhythm { Beat, Rhythm, beats_in_half }
+
+pub data Place { bar: Size, cell: Cell }
+
+pub type Sheet { pub readonly clues: List<Clues>, pub readonly notes: List<Notes> }
+  claim @notes.size == @clues.size
+  // Each bar opens with the marks on the half of the reply that it borrows.
+  claim every bar in 1..@clues.size {
+    is_joined(@notes[bar - 1], @clues[bar - 1].lends, @notes[bar])
+  }
+  // A known hit is never rubbed out.
+  claim every bar in 0..@clues.size { keeps_known_hits(@notes[bar], @clues[bar]) }
+
+spec fn is_joined(before: Notes, half: Half, after: Notes) -> Bool {
+  every beat in 0..beats_in_half {
+    after.line(:dancer).mark(beat) == before.line(:broom).mark(half.start() + beat)
+  }
+}
+
+spec fn keeps_known_hits(notes: Notes, clues: Clues) -> Bool {
+  every voice: Voice {
+    every beat: Beat {
+      if clues.about(voice).known_hits.has(beat) { notes.line(voice).mark(beat) == :yes }
+    }
+  }
+}
+
+pub fn Sheet.new(clues: [Clues]) -> Sheet {
+  claim result.clues == clues
+
+  Sheet { clues, notes: List.filled_by(clues.size, bar => printed_notes(clues, bar)) }
+}
+
+// The known hits of one exchange, with those that it shares with its neighbors.
+fn printed_notes(clues: [Clues], bar: Size) -> Notes {
+  require bar < clues.size
+
+  var taps = clues[bar].dancer.known_hits, knocks = clues[bar].broom.known_hits
+  if bar > 0 {
+    taps.bits |= clues[bar - 1].lends.lent_by(clues[bar - 1].broom.known_hits).bits
+  }
+
+  if bar + 1 < clues.size {
+    knocks.bits |= Half.first.lent_by(clues[bar + 1].dancer.known_hits).bits
+      << clues[bar].lends.start()
+  }
+
+  Notes(taps: taps, knocks: knocks)
+}
+
+pub fn Sheet.mark(self, place: Place) -> Mark { @notes[place.bar].mark(place.cell) }
+
+// A borrowed beat is on the sheet twice. This is its other place.
+pub fn Sheet.twin(self, place: Place) -> Place? {
+  bar = place.bar
+  match place.cell {
+    :beat(:dancer, beat) if bar > 0 and beat < beats_in_half => Place {
+      bar: bar - 1,
+      cell: :beat(:broom, @clues[bar - 1].lends.start() + beat),
+    }
+    :beat(:broom, beat) if bar + 1 < @clues.size => {
+      offset = beat - @clues[bar].lends.start()
+      if not (0 <= offset < beats_in_half) { return none }
+      Place { bar: bar + 1, cell: :beat(:dancer, offset) }
+    }
+    else => none
+  }
+}
+
+// Whether the place came filled in, and so can't be changed.
+pub fn Sheet.is_printed(self, place: Place) -> Bool {
+  @is_known_hit(place) or (@twin(place) is some(twin) and @is_known_hit(twin))
+}
+
+fn Sheet.is_known_hit(self, place: Place) -> Bool {
+  place.cell is :beat(voice, beat) and @clues[place.bar].about(voice).known_hits.has(beat)
+}
+
+pub fn Sheet.write(edit self, place: Place, mark: Mark) {
+  require place.bar < @clues.size
+  claim @clues == old @clues
+  claim if old @is_printed(place) { identical(self, old self) } else { @mark(place) == mark }
+
+  if @is_printed(place) { return }
+  twin = @twin(place)
+  @notes[place.bar].write(place.cell, mark)
+  if twin is some(other) { @notes[other.bar].write(other.cell, mark) }
+}
+
+pub fn Sheet.clash_in(self, bar: Size) -> Clash? { first_clash(@clues[bar], @notes[bar]) }
+
+pub fn Sheet.spells_out(self, argument: [Exchange]) -> Bool {
+  claim result
+    == (argument.size == @notes.size and every bar, notes in @notes {
+      notes.named == argument[bar].trick
+        and every voice: Voice { notes.line(voice).hits == argument[bar].part(voice) }
+    })
+
+  if argument.size != @notes.size { return false }
+  for bar, notes in @notes {
+    if not notes.spell_out(argument[bar]) { return false }
+  }
+
+  true
+}
