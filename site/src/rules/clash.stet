@@ -13,6 +13,7 @@ pub type Clash =
   | too_few_hits(voice: Voice, total: Int)
   // This beat of the reply isn't what the named trick makes of the bar.
   | broken_thread(trick: Trick, beat: Beat)
+  | wrong_totals(trick: Trick, taps: Int, knocks: Int)
   | no_trick_left
 
 spec fn can_be_finished(clues: Clues, notes: Notes) -> Bool {
@@ -24,6 +25,7 @@ pub fn first_clash(clues: Clues, notes: Notes) -> Clash? {
   claim if can_be_finished(clues, notes) { result is none }
 
   if spark_clash(clues, notes) is some(clash) { return clash }
+  if trick_total_clash(clues, notes) is some(clash) { return clash }
   if thread_clash(notes) is some(clash) { return clash }
   if total_clash(clues, notes, :dancer) is some(clash) { return clash }
   if total_clash(clues, notes, :broom) is some(clash) { return clash }
@@ -52,6 +54,13 @@ pub fn spark_clash_on(clues: Clues, notes: Notes, beat: Beat) -> Clash? {
   }
 
   none
+}
+
+fn trick_total_clash(clues: Clues, notes: Notes) -> Clash? {
+  claim if can_be_finished(clues, notes) { result is none }
+
+  (trick, taps, knocks) = (try notes.named, try clues.dancer.total, try clues.broom.total)
+  if trick.suits_totals(taps, knocks) { none } else { :wrong_totals(trick, taps, knocks) }
 }
 
 fn thread_clash(notes: Notes) -> Clash? {

@@ -28,6 +28,16 @@ test "an echo can't knock on the first beat" {
   expect first_clash(Clues {}, notes) == Clash.broken_thread(:echo, 0)
 }
 
+test "three taps and five knocks can only be an inversion" {
+  clues = Clues { dancer: PartClues { total: 3 }, broom: PartClues { total: 5 } }
+  for trick in Trick.all {
+    var notes = Notes()
+    notes.write(:trick(trick), :yes)
+    expected = if trick == :invert { none } else { some(Clash.wrong_totals(trick, 3, 5)) }
+    expect first_clash(clues, notes) == expected
+  }
+}
+
 test "one trick has to be left" {
   var notes = Notes()
   for trick in Trick.all {

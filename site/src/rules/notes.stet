@@ -17,6 +17,12 @@ pub table Mark.next(self) -> Mark {
   :no    => :blank
 }
 
+pub table Mark.opposite(self) -> Mark {
+  :blank => :blank
+  :yes   => :no
+  :no    => :yes
+}
+
 pub fn Mark.allows(self, is_so: Bool) -> Bool { self == :blank or self == Mark.of(is_so) }
 
 // Anything in an exchange that can be marked.

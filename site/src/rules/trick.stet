@@ -1,5 +1,5 @@
 // The four ways in which the broom can answer a bar.
-import ./rhythm { Beat, Rhythm }
+import ./rhythm { Beat, Rhythm, beats_in_bar, beats_in_half }
 
 pub table Trick | label: Str | noun: Str {
   echo          | "Echo"     | "an echo"
@@ -40,6 +40,20 @@ pub fn Trick.source(self, beat: Beat) -> Beat? {
     :reverse => 7 - beat
     :invert => beat
     :stretch => if beat % 2 == 0 { beat / 2 } else { none }
+  }
+}
+
+// Whether a bar with this many taps might get a reply with this many knocks.
+pub fn Trick.suits_totals(self, taps: Int, knocks: Int) -> Bool {
+  claim every bar: Rhythm {
+    if bar.total() == taps and @reply_to(bar).total() == knocks { result }
+  }
+
+  match self {
+    :echo => knocks == taps or knocks + 1 == taps
+    :reverse => knocks == taps
+    :invert => knocks + taps == beats_in_bar
+    :stretch => knocks <= min(taps, beats_in_half)
   }
 }
 
