@@ -25,3 +25,7 @@ table mark_of(letter: u8) -> Mark {
   '.'  => :no
   else => :blank
 }
+
+pub fn text_of(part: Rhythm) -> Text {
+  List.filled_by(beats_in_bar, beat => if part.has(beat) { "x" } else { "." }).join("")
+}

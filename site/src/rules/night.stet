@@ -1,0 +1,22 @@
+// The puzzles come a week at a time, and get harder from Monday to Sunday.
+import ./reasoner { Effort }
+
+// `hits` and `totals` are the fewest known hits and totals that a puzzle shows. Until
+// `lends_either` is true, each bar borrows the second half of the reply before it.
+pub table Day | label: Str | bars: Size | effort: Effort | hits: Size | totals: Size | rugs: Size
+    | lends_either: Bool {
+  monday    | "Monday"    | 2 | :glance     | 5 | 3 | 0 | false
+  tuesday   | "Tuesday"   | 3 | :glance     | 4 | 3 | 0 | false
+  wednesday | "Wednesday" | 3 | :try_tricks | 3 | 3 | 0 | false
+  thursday  | "Thursday"  | 4 | :try_tricks | 3 | 3 | 0 | true
+  friday    | "Friday"    | 4 | :try_tricks | 3 | 4 | 1 | true
+  saturday  | "Saturday"  | 5 | :try_beats  | 3 | 4 | 1 | true
+  sunday    | "Sunday"    | 6 | :try_beats  | 3 | 5 | 2 | true
+}
+
+pub type Week = Int where it >= 1
+
+pub data Night { week: Week = 1, day: Day = :monday }
+
+// Each night has a number of its own, which seeds its puzzle.
+pub fn Night.seed(self) -> i128 { i128(@week) * Day.all.size + Int(@day) }
