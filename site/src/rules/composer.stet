@@ -32,11 +32,17 @@ fn endings(opening: Rhythm, trick: Trick) -> List<Exchange> {
   })
 }
 
-// Parts that are nearly empty or nearly full are dull to hear and to solve.
+// Parts that are nearly empty, nearly full or all in one clump are dull to hear and to solve.
 fn is_lively(exchange: Exchange) -> Bool {
   3 <= exchange.taps.total() <= 5
     and exchange.knocks().total() >= 2
+    and not has_four_in_a_row(exchange.taps)
     and tells_tricks_apart(exchange.taps)
+}
+
+fn has_four_in_a_row(part: Rhythm) -> Bool {
+  bits = part.bits
+  bits & (bits >> 1) & (bits >> 2) & (bits >> 3) != 0
 }
 
 fn is_new(exchange: Exchange, argument: [Exchange]) -> Bool {

@@ -17,6 +17,3 @@ pub table Day | label: Str | bars: Size | effort: Effort | hits: Size | totals: 
 pub type Week = Int where it >= 1
 
 pub data Night { week: Week = 1, day: Day = :monday }
-
-// Each night has a number of its own, which seeds its puzzle.
-pub fn Night.seed(self) -> i128 { i128(@week) * Day.all.size + Int(@day) }

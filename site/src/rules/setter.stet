@@ -11,7 +11,7 @@ import ./rhythm { Beat, Rhythm, beats_in_bar }
 
 // The same night always gets the same puzzle.
 pub fn puzzle_for(night: Night) -> Puzzle {
-  var rng = random.new(night.seed())
+  var rng = random.stream(night.week, Int(night.day))
   loop {
     if attempt(night.day, edit rng) is some(puzzle) { return puzzle }
   }

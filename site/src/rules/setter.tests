@@ -16,12 +16,12 @@ fn describe_part(clues: PartClues) -> Text {
 // Saved marks and shared links rely on this, so a change to the setter has to be a deliberate one.
 test "a night's puzzle is always the same" {
   expect describe(puzzle_for(Night { week: 1, day: :sunday })) == [
-    ".x.x..xx echo: ........ ?, ..x..... ?, sparks .......x, lends second",
-    "x..xx..x reverse: ........ ?, ........ 4, sparks x..xx..x, lends second",
-    "x..xxx.. stretch: ....xx.. 4, ........ ?, sparks hidden, lends first",
-    "x....xx. invert: .....xx. 3, ........ ?, sparks ........, lends first",
-    ".xxx..xx invert: ........ ?, ....xx.. 3, sparks ........, lends first",
-    "x...x..x echo: x......x ?, .....x.. 2, sparks hidden, lends second",
+    ".xx....x stretch: .......x 3, ........ ?, sparks ..x....., lends second",
+    "x....xx. invert: ........ 3, ....x..x ?, sparks ........, lends first",
+    ".xxx.x.. reverse: .....x.. 4, ........ ?, sparks hidden, lends second",
+    "xxx..x.x echo: ........ 5, ........ ?, sparks .xx....., lends second",
+    "..x.x.x. echo: ....x... 3, .......x ?, sparks hidden, lends first",
+    "...xx..x reverse: ........ 3, x....... ?, sparks ...xx..., lends first",
   ]
 }
 

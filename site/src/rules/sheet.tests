@@ -1,6 +1,5 @@
 import ./clues { PartClues }
 import ./notation { notes_of, rhythm_of }
-import ./trick { Trick }
 
 const three_bars: List<Clues> = [
   Clues { broom: PartClues { known_hits: rhythm_of("x....x..") }, lends: :second },
