@@ -1,0 +1,4 @@
+.page {
+  max-width: 50rem;
+  margin: 0 auto;
+}

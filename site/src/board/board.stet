@@ -1,0 +1,27 @@
+// The puzzle's grid. Each bar is a slice of the building, with the dancer's row above the floor and
+// the broom's row below it.
+import ../game
+import ../rules/clues { Clues }
+import ../rules/notes { Notes }
+import ./floor { Floor, Ribbon }
+import ./part { Part }
+import ./trick_picker { TrickPicker }
+
+pub view Board() {
+  <div class="board">
+    for bar, clues in game.sheet.clues key bar {
+      <Bar bar={bar} clues={clues} notes={game.sheet.notes[bar]}/>
+    }
+  </div>
+}
+
+view Bar(bar: Size, clues: Clues, notes: Notes) {
+  <section class="bar" id="bar-{bar + 1}" aria-label="Bar {bar + 1}">
+    <div class="number">"{bar + 1}"</div>
+    <Part bar={bar} voice={:dancer} clues={clues} notes={notes}/>
+    <Floor clues={clues}/>
+    <Part bar={bar} voice={:broom} clues={clues} notes={notes}/>
+    <TrickPicker bar={bar} notes={notes}/>
+    if bar + 1 < game.sheet.clues.size { <Ribbon half={clues.lends}/> }
+  </section>
+}

@@ -1,0 +1,52 @@
+.floor {
+  grid-area: floor;
+  width: 100%;
+  overflow: visible;
+}
+
+.boards {
+  fill: #5b3d35;
+}
+
+.joints {
+  stroke: #3a2527;
+  stroke-width: 2;
+}
+
+.spark {
+  fill: var(--spark);
+  stroke: var(--night);
+  stroke-width: 5;
+  stroke-linejoin: round;
+  paint-order: stroke;
+}
+
+.rug rect {
+  fill: #8f2f4b;
+}
+
+.rug .trim {
+  fill: none;
+  stroke: #d98a72;
+  stroke-width: 2;
+  stroke-dasharray: 8 5;
+}
+
+.rug .fringe {
+  stroke: #e5c9a6;
+  stroke-width: 3;
+}
+
+.rug text {
+  fill: #f3c9a8;
+  font-size: 28px;
+  font-weight: 700;
+  text-anchor: middle;
+}
+
+.ribbon {
+  grid-area: ribbon;
+  width: 100%;
+  height: var(--ribbon);
+  fill: color-mix(in srgb, var(--borrowed) 42%, var(--night));
+}

@@ -1,0 +1,159 @@
+.part {
+  display: grid;
+  grid-template-columns: var(--side) minmax(0, 1fr) var(--total);
+  align-items: center;
+  color: var(--voice);
+}
+
+.dancer {
+  --voice: var(--dancer);
+  --hit-shape: 50%;
+  grid-area: dancer;
+}
+
+.broom {
+  --voice: var(--broom);
+  --hit-shape: 18%;
+  grid-area: broom;
+}
+
+.voice {
+  justify-self: center;
+  width: min(2rem, 75%);
+  fill: currentColor;
+}
+
+/* There are no gaps between the buttons, so the floor's drawing lines up with them. */
+.beats {
+  display: grid;
+  grid-template-columns: repeat(8, minmax(0, 1fr));
+}
+
+.beat {
+  position: relative;
+  display: grid;
+  min-width: 0;
+  min-height: 0;
+  padding: 2px;
+  aspect-ratio: 1 / 0.92;
+  border-radius: 0;
+  background: none;
+  color: inherit;
+  place-items: stretch;
+  place-content: stretch;
+  -webkit-touch-callout: none;
+  user-select: none;
+}
+
+.beat:focus-visible {
+  z-index: 1;
+  outline: 2px solid var(--text);
+  outline-offset: -1px;
+}
+
+.beat.borrowed {
+  background: color-mix(in srgb, var(--borrowed) 42%, var(--night));
+}
+
+.beat::before {
+  content: attr(data-beat);
+  position: absolute;
+  top: 4px;
+  left: 7px;
+  color: var(--soft-text);
+  font-size: 0.6rem;
+  line-height: 1.2;
+  opacity: 0.7;
+}
+
+.tile {
+  display: grid;
+  place-items: center;
+  border-radius: 7px;
+  background: var(--tile);
+  transition: background-color 120ms;
+}
+
+@media (hover: hover) {
+  .beat:not(.printed):hover .tile {
+    background: var(--line);
+  }
+}
+
+.tile::after {
+  content: "";
+  width: 0;
+}
+
+[data-mark="yes"] .tile::after {
+  width: 52%;
+  aspect-ratio: 1;
+  border-radius: var(--hit-shape);
+  background: var(--voice);
+  box-shadow: 0 0 14px color-mix(in srgb, var(--voice) 45%, transparent);
+}
+
+.beat[data-mark="no"] .tile {
+  background: var(--panel);
+}
+
+[data-mark="no"] .tile::after {
+  width: 26%;
+  height: 3px;
+  border-radius: 2px;
+  background: var(--soft-text);
+}
+
+.printed {
+  cursor: default;
+}
+
+.printed::before {
+  color: var(--night);
+}
+
+.printed .tile {
+  background: var(--voice);
+}
+
+.printed .tile::after {
+  background: var(--night);
+  box-shadow: none;
+}
+
+.total {
+  display: grid;
+  margin: 0;
+  justify-items: center;
+  line-height: 1;
+}
+
+.total b {
+  font-size: 1.5rem;
+  font-weight: 700;
+}
+
+.total small {
+  color: inherit;
+  font-size: 0.62rem;
+}
+
+.total.reached {
+  color: var(--soft-text);
+}
+
+@media (max-width: 720px) {
+  .beat::before {
+    top: 3px;
+    left: 5px;
+    font-size: 0.5rem;
+  }
+
+  .total b {
+    font-size: 1.25rem;
+  }
+
+  .total small {
+    font-size: 0.55rem;
+  }
+}

@@ -1,0 +1,71 @@
+.tricks {
+  grid-area: tricks;
+  display: grid;
+  grid-template-columns: 1fr 1fr;
+  align-content: center;
+  gap: 6px;
+  padding-left: 0.4rem;
+}
+
+.trick {
+  display: flex;
+  align-items: center;
+  justify-content: center;
+  gap: 0.35rem;
+  min-width: 0;
+  height: 2.6rem;
+  padding: 0;
+  border: 1px solid var(--line);
+  border-radius: 8px;
+  background: var(--panel);
+  color: var(--text);
+  font-size: 0.85rem;
+  -webkit-touch-callout: none;
+  user-select: none;
+}
+
+@media (hover: hover) {
+  .trick:hover {
+    border-color: var(--broom);
+  }
+}
+
+.trick[data-mark="yes"] {
+  border-color: var(--broom);
+  background: var(--broom);
+  color: var(--night);
+  font-weight: 700;
+}
+
+.trick[data-mark="no"] {
+  border-style: dashed;
+  background: var(--night);
+  color: #8486ab;
+  text-decoration: line-through;
+}
+
+.icon {
+  flex: none;
+  width: 1.25rem;
+  fill: none;
+  stroke: currentColor;
+  stroke-width: 1.8;
+  stroke-linecap: round;
+}
+
+/* On a phone, the tricks go in a row below the reply, and the ribbon runs behind them. */
+@media (max-width: 720px) {
+  .tricks {
+    z-index: 1;
+    grid-area: 4 / 1 / 5 / -1;
+    grid-template-columns: repeat(4, 1fr);
+    align-content: start;
+    padding: 0.45rem 0.3rem 0;
+  }
+
+  .trick {
+    height: 2.3rem;
+    gap: 0.2rem;
+    font-size: 0.78rem;
+  }
+}

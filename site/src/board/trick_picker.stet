@@ -1,0 +1,45 @@
+// The buttons with which the player names a reply's trick, or crosses one out.
+import ../game
+import ../rules/notes { Mark, Notes }
+import ../rules/sheet { Place }
+import ../rules/trick { Trick }
+
+pub view TrickPicker(bar: Size, notes: Notes) {
+  <div class="tricks" role="group" aria-label="The trick in bar {bar + 1}">
+    for trick in Trick.all {
+      <TrickButton bar={bar} trick={trick} mark={notes.mark(:trick(trick))}/>
+    }
+  </div>
+}
+
+view TrickButton(bar: Size, trick: Trick, mark: Mark) {
+  live place = Place { bar, cell: :trick(trick) }
+
+  <button
+    id="trick-{bar + 1}-{trick.name}"
+    class="plain trick"
+    data-mark={mark.name}
+    aria-label="Bar {bar + 1}, {trick.label}{if mark == :no { ", crossed out" } else { "" }}"
+    aria-pressed={mark == :yes}
+    on.click={game.cycle(@place)}
+    on.contextmenu.prevent={game.toggle(@place, :no)}
+  >
+    <TrickIcon trick={trick}/>
+    <span>{trick.label}</span>
+  </button>
+}
+
+// Each icon is a sketch of the threads that its trick draws through the floor.
+pub view TrickIcon(trick: Trick) {
+  <svg class="icon" viewBox="0 0 24 16" aria-hidden="true">
+    match trick {
+      :echo => <path d="M3 2l6 12M9 2l6 12M15 2l6 12"/>
+      :reverse => <path d="M3 2l18 12M21 2L3 14M12 2v12"/>
+      :invert => {
+        <circle cx="12" cy="8" r="6.5"/>
+        <path d="M12 1.5a6.5 6.5 0 0 1 0 13z" fill="currentColor"/>
+      }
+      :stretch => <path d="M3 2v12M7.5 2l4.5 12M12 2l9 12"/>
+    }
+  </svg>
+}

@@ -1,0 +1,22 @@
+// The night that's being played, and the player's marks on it.
+import ./rules/night { Night }
+import ./rules/notes { Mark }
+import ./rules/setter { puzzle_for }
+import ./rules/sheet { Place, Sheet }
+
+pub live night = Night {}
+pub live puzzle = puzzle_for(@night)
+pub var sheet = Sheet(@puzzle.clues)
+pub live is_solved = @sheet.spells_out(@puzzle.answer)
+
+pub fn write(place: Place, mark: Mark) {
+  if @is_solved { return }
+  @sheet.write(place, mark)
+}
+
+// Once for yes, twice for no, and a third time to rub it out.
+pub fn cycle(place: Place) { write(place, @sheet.mark(place).next()) }
+
+pub fn toggle(place: Place, mark: Mark) {
+  write(place, if @sheet.mark(place) == mark { :blank } else { mark })
+}
