@@ -1,5 +1,5 @@
 import ./board/board { Board }
-import ./game
+import ./dock { Dock }
 
 view Page() {
   <div class="page dark">
@@ -8,9 +8,7 @@ view Page() {
     </header>
     <main>
       <Board/>
-      <p role="status">
-        if game.is_solved { "Solved!" }
-      </p>
+      <Dock/>
     </main>
   </div>
 }

@@ -1,6 +1,7 @@
 // The puzzle's grid. Each bar is a slice of the building, with the dancer's row above the floor and
 // the broom's row below it.
 import ../game
+import ../rules/clash { first_clash }
 import ../rules/clues { Clues }
 import ../rules/notes { Notes }
 import ./floor { Floor, Ribbon }
@@ -16,12 +17,14 @@ pub view Board() {
 }
 
 view Bar(bar: Size, clues: Clues, notes: Notes) {
+  live clash = first_clash(clues, notes)
+
   <section class="bar" id="bar-{bar + 1}" aria-label="Bar {bar + 1}">
     <div class="number">"{bar + 1}"</div>
-    <Part bar={bar} voice={:dancer} clues={clues} notes={notes}/>
-    <Floor clues={clues}/>
-    <Part bar={bar} voice={:broom} clues={clues} notes={notes}/>
-    <TrickPicker bar={bar} notes={notes}/>
+    <Part bar={bar} voice={:dancer} clues={clues} notes={notes} clash={@clash}/>
+    <Floor clues={clues} notes={notes}/>
+    <Part bar={bar} voice={:broom} clues={clues} notes={notes} clash={@clash}/>
+    <TrickPicker bar={bar} notes={notes} clash={@clash}/>
     if bar + 1 < game.sheet.clues.size { <Ribbon half={clues.lends}/> }
   </section>
 }

@@ -13,6 +13,28 @@
   stroke-width: 2;
 }
 
+.thread {
+  fill: none;
+  stroke: #a9abd6;
+  stroke-width: 3;
+  stroke-linecap: round;
+}
+
+.thread.inverting {
+  stroke-dasharray: 2 10;
+  stroke-width: 5;
+}
+
+.thread.taut {
+  stroke: var(--broom);
+  stroke-width: 6;
+}
+
+.thread.broken {
+  stroke: var(--clash);
+  stroke-width: 8;
+}
+
 .spark {
   fill: var(--spark);
   stroke: var(--night);

@@ -1,18 +1,23 @@
 // The drawings between the rows. A beat is 100 units wide in both.
 import ../rules/argument { Half }
+import ../rules/clash { is_thread_broken }
 import ../rules/clues { Clues }
+import ../rules/notes { Notes }
+import ../rules/trick { Trick }
 import ../rules/rhythm { Beat, Rhythm, beats_in_bar }
 
 fn middle_of(beat: Beat) -> Int { beat * 100 + 50 }
 
-pub view Floor(clues: Clues) {
+pub view Floor(clues: Clues, notes: Notes) {
   <svg class="floor" viewBox="0 0 800 84" role="img" aria-label={describe(clues.sparks)}>
     <rect class="boards" y="25" width="800" height="34" rx="5"/>
     <path class="joints" d="M0 42H800M130 25v17M400 25v17M690 25v17M230 42v17M510 42v17"/>
+    if clues.sparks is none { <Rug/> }
+    if notes.named is some(trick) {
+      for beat in 0..beats_in_bar { <Thread trick={trick} beat={beat} notes={notes}/> }
+    }
     if clues.sparks is some(sparks) {
       for beat in 0..beats_in_bar if sparks.has(beat) { <Spark beat={beat}/> }
-    } else {
-      <Rug/>
     }
   </svg>
 }
@@ -22,6 +27,24 @@ fn describe(sparks: Rhythm?) -> Text {
   beats = List.filled_by(beats_in_bar, beat => beat).filter(beat => shown.has(beat))
   if beats.is_empty() { return "No sparks" }
   "Sparks on beats: {beats.map(beat => "{beat + 1}").join(", ")}"
+}
+
+// Ties a beat of the reply to the dancer's beat that decides it. Where the trick always rests, it's
+// only a stub.
+pub view Thread(trick: Trick, beat: Beat, notes: Notes) {
+  live end = middle_of(beat)
+  live path = match trick.source(beat) {
+    some(from) => "M{middle_of(from)} -3C{middle_of(from)} 26 {@end} 58 {@end} 87"
+    none => "M{@end - 13} 72h26M{@end} 72v15"
+  }
+
+  <path
+    class="thread"
+    class.inverting={trick == :invert}
+    class.taut={notes.line(:broom).mark(beat) == :yes}
+    class.broken={is_thread_broken(notes, trick, beat)}
+    d={@path}
+  />
 }
 
 view Spark(beat: Beat) {

@@ -121,6 +121,10 @@
   box-shadow: none;
 }
 
+.clashing .tile {
+  box-shadow: inset 0 0 0 3px var(--clash);
+}
+
 .total {
   display: grid;
   margin: 0;
@@ -140,6 +144,14 @@
 
 .total.reached {
   color: var(--soft-text);
+}
+
+.total.clashing {
+  color: var(--clash);
+}
+
+.total.clashing b {
+  text-decoration: underline wavy 1px;
 }
 
 @media (max-width: 720px) {

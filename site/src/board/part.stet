@@ -1,22 +1,33 @@
 // One voice's row of beats, and its total.
 import ../game
 import ../rules/argument { Voice }
+import ../rules/clash { Clash }
 import ../rules/clues { Clues }
 import ../rules/notes { Mark, Notes }
 import ../rules/rhythm { Beat, beats_in_bar }
 import ../rules/sheet { Place }
 import ../words
 
-pub view Part(bar: Size, voice: Voice, clues: Clues, notes: Notes) {
+pub view Part(bar: Size, voice: Voice, clues: Clues, notes: Notes, clash: Clash?) {
   <div class="part {voice.name}">
     <VoiceIcon voice={voice}/>
     <div class="beats">
       for beat in 0..beats_in_bar {
-        <BeatButton bar={bar} voice={voice} beat={beat} mark={notes.line(voice).mark(beat)}/>
+        <BeatButton
+          bar={bar}
+          voice={voice}
+          beat={beat}
+          mark={notes.line(voice).mark(beat)}
+          is_clashing={clash is some(it) and it.involves(:beat(voice, beat))}
+        />
       }
     </div>
     if clues.about(voice).total is some(total) {
-      <p class="total" class.reached={notes.line(voice).hits.total() == total}>
+      <p
+        class="total"
+        class.reached={notes.line(voice).hits.total() == total}
+        class.clashing={clash is some(it) and it.involves_total(voice)}
+      >
         <b>"{total}"</b>
         " "
         <small>"{words.hit_noun(voice)}s"</small>
@@ -25,7 +36,7 @@ pub view Part(bar: Size, voice: Voice, clues: Clues, notes: Notes) {
   </div>
 }
 
-view BeatButton(bar: Size, voice: Voice, beat: Beat, mark: Mark) {
+view BeatButton(bar: Size, voice: Voice, beat: Beat, mark: Mark, is_clashing: Bool) {
   live place = Place { bar, cell: :beat(voice, beat) }
   live is_printed = game.sheet.is_printed(@place)
   live state = "{if @is_printed { "known " } else { "" }}{words.beat_state(voice, mark)}"
@@ -35,6 +46,7 @@ view BeatButton(bar: Size, voice: Voice, beat: Beat, mark: Mark) {
     class="plain beat"
     class.printed={@is_printed}
     class.borrowed={game.sheet.twin(@place) is not none}
+    class.clashing={is_clashing}
     data-mark={mark.name}
     data-beat={beat + 1}
     aria-label="Bar {bar + 1}, {voice.name}, beat {beat + 1}: {@state}"

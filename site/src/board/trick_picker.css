@@ -44,6 +44,14 @@
   text-decoration: line-through;
 }
 
+.trick.clashing {
+  border-color: var(--clash);
+}
+
+.trick.clashing[data-mark="yes"] {
+  background: var(--clash);
+}
+
 .icon {
   flex: none;
   width: 1.25rem;

@@ -1,23 +1,30 @@
 // The buttons with which the player names a reply's trick, or crosses one out.
 import ../game
+import ../rules/clash { Clash }
 import ../rules/notes { Mark, Notes }
 import ../rules/sheet { Place }
 import ../rules/trick { Trick }
 
-pub view TrickPicker(bar: Size, notes: Notes) {
+pub view TrickPicker(bar: Size, notes: Notes, clash: Clash?) {
   <div class="tricks" role="group" aria-label="The trick in bar {bar + 1}">
     for trick in Trick.all {
-      <TrickButton bar={bar} trick={trick} mark={notes.mark(:trick(trick))}/>
+      <TrickButton
+        bar={bar}
+        trick={trick}
+        mark={notes.mark(:trick(trick))}
+        is_clashing={clash is some(it) and it.involves(:trick(trick))}
+      />
     }
   </div>
 }
 
-view TrickButton(bar: Size, trick: Trick, mark: Mark) {
+view TrickButton(bar: Size, trick: Trick, mark: Mark, is_clashing: Bool) {
   live place = Place { bar, cell: :trick(trick) }
 
   <button
     id="trick-{bar + 1}-{trick.name}"
     class="plain trick"
+    class.clashing={is_clashing}
     data-mark={mark.name}
     aria-label="Bar {bar + 1}, {trick.label}{if mark == :no { ", crossed out" } else { "" }}"
     aria-pressed={mark == :yes}

@@ -2,7 +2,7 @@
 // on the page, and never the answer.
 import ./argument { Exchange, Voice }
 import ./clues { Clues }
-import ./notes { Line, Mark, Notes }
+import ./notes { Cell, Line, Notes }
 import ./rhythm { Beat, Rhythm, beats_in_bar }
 import ./trick { Trick }
 
@@ -15,6 +15,26 @@ pub type Clash =
   | broken_thread(trick: Trick, beat: Beat)
   | wrong_totals(trick: Trick, taps: Int, knocks: Int)
   | no_trick_left
+
+// Whether the page should point at this cell to show the clash.
+pub fn Clash.involves(self, cell: Cell) -> Bool {
+  match self {
+    :rest_on_spark(at) | :together_without_spark(at) => cell is :beat(_, beat) and beat == at
+    :too_many_hits(_, _) | :too_few_hits(_, _) => false
+    :broken_thread(trick, at) => cell == :trick(trick)
+      or cell == :beat(:broom, at)
+      or (trick.source(at) is some(from) and cell == :beat(:dancer, from))
+    :wrong_totals(trick, _, _) => cell == :trick(trick)
+    :no_trick_left => cell is :trick(_)
+  }
+}
+
+pub fn Clash.involves_total(self, voice: Voice) -> Bool {
+  match self {
+    :too_many_hits(whose, _) | :too_few_hits(whose, _) => whose == voice
+    else => self is :wrong_totals(_, _, _)
+  }
+}
 
 spec fn can_be_finished(clues: Clues, notes: Notes) -> Bool {
   any exchange: Exchange { clues.allow(exchange) and notes.agree_with(exchange) }
@@ -42,7 +62,7 @@ fn spark_clash(clues: Clues, notes: Notes) -> Clash? {
   none
 }
 
-pub fn spark_clash_on(clues: Clues, notes: Notes, beat: Beat) -> Clash? {
+fn spark_clash_on(clues: Clues, notes: Notes, beat: Beat) -> Clash? {
   claim if can_be_finished(clues, notes) { result is none }
 
   sparks = try clues.sparks
@@ -87,7 +107,7 @@ pub fn is_thread_broken(notes: Notes, trick: Trick, beat: Beat) -> Bool {
   tap != :blank and not knock.allows((tap == :yes) != (trick == :invert))
 }
 
-pub fn total_clash(clues: Clues, notes: Notes, voice: Voice) -> Clash? {
+fn total_clash(clues: Clues, notes: Notes, voice: Voice) -> Clash? {
   claim if can_be_finished(clues, notes) { result is none }
 
   total = try clues.about(voice).total

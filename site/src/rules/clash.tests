@@ -1,5 +1,6 @@
 import ./clues { PartClues }
 import ./notation { notes_of, rhythm_of }
+import ./notes { Mark }
 
 const blank = "????????"
 

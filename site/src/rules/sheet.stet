@@ -92,7 +92,16 @@ pub fn Sheet.write(edit self, place: Place, mark: Mark) {
   if twin is some(other) { @notes[other.bar].write(other.cell, mark) }
 }
 
-pub fn Sheet.clash_in(self, bar: Size) -> Clash? { first_clash(@clues[bar], @notes[bar]) }
+// The first bar that has a clash, with that clash.
+pub fn Sheet.first_clash(self) -> (Size, Clash)? {
+  for bar, notes in @notes {
+    if first_clash(@clues[bar], notes) is some(clash) { return (bar, clash) }
+  }
+
+  none
+}
+
+pub fn Sheet.count_named(self) -> Size { @notes.count(notes => notes.named is not none) }
 
 pub fn Sheet.spells_out(self, argument: [Exchange]) -> Bool {
   claim result

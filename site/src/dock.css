@@ -1,0 +1,33 @@
+.dock {
+  position: sticky;
+  z-index: 2;
+  bottom: 0.75rem;
+  display: grid;
+  gap: 0.5rem;
+  margin-top: 1.25rem;
+  padding: 0.7rem 0.9rem;
+  border: 1px solid var(--line);
+  border-radius: 14px;
+  background: var(--panel);
+  box-shadow: 0 0 24px 12px var(--night);
+}
+
+/* There's room for two lines, so that the buttons stay still as the message changes. */
+.message {
+  display: flex;
+  align-items: center;
+  justify-content: space-between;
+  gap: 0.75rem;
+  min-height: 2.8em;
+  color: var(--soft-text);
+  font-size: 0.95rem;
+  line-height: 1.4;
+}
+
+.message p {
+  margin: 0;
+}
+
+.clash {
+  color: var(--clash);
+}
