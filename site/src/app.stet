@@ -1,5 +1,9 @@
 import ./board/board { Board }
 import ./dock { Dock }
+import ./sound/controls { ListeningOptions }
+import ./sound/speaker { Speaker, WebAudio }
+
+with Speaker = WebAudio {}
 
 view Page() {
   <div class="page dark">
@@ -10,5 +14,6 @@ view Page() {
       <Board/>
       <Dock/>
     </main>
+    <ListeningOptions/>
   </div>
 }

@@ -31,3 +31,8 @@
 .clash {
   color: var(--clash);
 }
+
+.buttons {
+  display: flex;
+  gap: 0.4rem;
+}

@@ -1,10 +1,14 @@
 // The strip that stays at the foot of the window, with the page's one message.
 import ./game
+import ./sound/controls { ListenButton }
 import ./words
 
 pub view Dock() {
   <div class="dock">
     <div class="message" role="status"><Message/></div>
+    <div class="buttons">
+      <ListenButton/>
+    </div>
   </div>
 }
 

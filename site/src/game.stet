@@ -3,6 +3,7 @@ import ./rules/night { Night }
 import ./rules/notes { Mark }
 import ./rules/setter { puzzle_for }
 import ./rules/sheet { Place, Sheet }
+import ./sound/playback
 
 pub live night = Night {}
 pub live puzzle = puzzle_for(@night)
@@ -10,8 +11,9 @@ pub var sheet = Sheet(@puzzle.clues)
 pub live is_solved = @sheet.spells_out(@puzzle.answer)
 
 pub fn write(place: Place, mark: Mark) {
-  if @is_solved { return }
+  if @is_solved or @sheet.is_printed(place) { return }
   @sheet.write(place, mark)
+  if mark == :yes and place.cell is :beat(voice, beat) { playback.strike(voice, beat) }
 }
 
 // Once for yes, twice for no, and a third time to rub it out.

@@ -1,5 +1,7 @@
 // Helpers with which the page tests read the board and play on it.
-import test_tabs { BrowserTab, css }
+import test_tabs { BrowserTab, css, wait }
+import ./sound/speaker { Speaker }
+import ./sound/synth { Sound }
 
 // Bars and beats count from 1 here, as they do on the page.
 pub fn beat(bar: Int, voice: Str, number: Int) -> Text { css("#beat-{bar}-{voice}-{number}") }
@@ -39,4 +41,31 @@ pub fn fill_bar(tab: BrowserTab, bar: Int, taps: Str, knocks: Str, trick_name: S
 pub fn solve_monday(tab: BrowserTab) {
   fill_bar(tab, 1, "xx.x..x.", ".xx.x..x", "echo")
   fill_bar(tab, 2, "x..xxx.x", "x.xxx..x", "reverse")
+}
+
+// Takes the speaker's place, so that a test can ask what was played.
+pub data Ear {}
+
+pub Ear is Speaker {
+  fn play(self, _sound: Sound, _delay: Duration) {}
+}
+
+pub fn heard() -> List<Sound> { Speaker.play.calls.map(call => call.args.sound) }
+
+// Presses a button, and writes down what follows, with a letter for each tick of the clock: t for a
+// tap, k for a knock, b for both and a dot for neither.
+pub fn listen(tab: BrowserTab, button: Str) -> Text {
+  before = heard().size
+  tab.click(button)
+  wait(30s)
+  var beats = List<Text>()
+  for sound in heard()[before..] {
+    match sound {
+      :clock_tick => beats.push(".")
+      :knock => beats[beats.size - 1] = if beats.last() == "t" { "b" } else { "k" }
+      else => beats[beats.size - 1] = "t"
+    }
+  }
+
+  beats.join("")
 }

@@ -2,7 +2,7 @@
   display: grid;
 }
 
-/* The parts, the floor, the tricks and the ribbon each name their own place in this grid. */
+/* Each piece of a bar names its own place in this grid. */
 .bar {
   --side: 3.6rem;
   --total: 3.4rem;
@@ -16,11 +16,6 @@
     ".      ribbon .      ."
     / var(--side) minmax(0, 1fr) var(--total) 13rem;
   scroll-margin: 1rem 0 9rem;
-}
-
-.number {
-  grid-area: number;
-  place-self: center;
 }
 
 @media (max-width: 720px) {

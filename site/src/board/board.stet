@@ -4,6 +4,7 @@ import ../game
 import ../rules/clash { first_clash }
 import ../rules/clues { Clues }
 import ../rules/notes { Notes }
+import ../sound/controls { BarButton }
 import ./floor { Floor, Ribbon }
 import ./part { Part }
 import ./trick_picker { TrickPicker }
@@ -20,7 +21,7 @@ view Bar(bar: Size, clues: Clues, notes: Notes) {
   live clash = first_clash(clues, notes)
 
   <section class="bar" id="bar-{bar + 1}" aria-label="Bar {bar + 1}">
-    <div class="number">"{bar + 1}"</div>
+    <BarButton bar={bar}/>
     <Part bar={bar} voice={:dancer} clues={clues} notes={notes} clash={@clash}/>
     <Floor clues={clues} notes={notes}/>
     <Part bar={bar} voice={:broom} clues={clues} notes={notes} clash={@clash}/>

@@ -121,6 +121,15 @@
   box-shadow: none;
 }
 
+.beat.playing .tile {
+  filter: brightness(1.55);
+  outline: 2px solid var(--text);
+}
+
+.playing .tile::after {
+  scale: 1.3;
+}
+
 .clashing .tile {
   box-shadow: inset 0 0 0 3px var(--clash);
 }

@@ -6,6 +6,7 @@ import ../rules/clues { Clues }
 import ../rules/notes { Mark, Notes }
 import ../rules/rhythm { Beat, beats_in_bar }
 import ../rules/sheet { Place }
+import ../sound/playback
 import ../words
 
 pub view Part(bar: Size, voice: Voice, clues: Clues, notes: Notes, clash: Clash?) {
@@ -39,6 +40,8 @@ pub view Part(bar: Size, voice: Voice, clues: Clues, notes: Notes, clash: Clash?
 view BeatButton(bar: Size, voice: Voice, beat: Beat, mark: Mark, is_clashing: Bool) {
   live place = Place { bar, cell: :beat(voice, beat) }
   live is_printed = game.sheet.is_printed(@place)
+  live is_playing =
+    playback.playhead is some(cue) and cue.bar == bar and cue.beat == beat and cue.includes(voice)
   live state = "{if @is_printed { "known " } else { "" }}{words.beat_state(voice, mark)}"
 
   <button
@@ -47,6 +50,7 @@ view BeatButton(bar: Size, voice: Voice, beat: Beat, mark: Mark, is_clashing: Bo
     class.printed={@is_printed}
     class.borrowed={game.sheet.twin(@place) is not none}
     class.clashing={is_clashing}
+    class.playing={@is_playing}
     data-mark={mark.name}
     data-beat={beat + 1}
     aria-label="Bar {bar + 1}, {voice.name}, beat {beat + 1}: {@state}"

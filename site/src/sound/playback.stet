@@ -1,0 +1,87 @@
+// Plays the player's marks in time, and says which beat is being played.
+import ../game
+import ../rules/argument { Voice }
+import ../rules/rhythm { Beat }
+import ./score { Cue, Style, cues_for, sound_of }
+import ./speaker { Speaker }
+import ./synth { Sound }
+
+// A sound is handed over this long before it's due, so that a late timer doesn't move it.
+const lead = 60ms
+
+pub type Selection = whole_night | bar(bar: Size)
+
+pub var style = Style.in_turn
+pub var is_slow = false
+pub var is_muted = false
+
+pub var playing: Selection? = none
+pub var playhead: Cue? = none
+
+live beat_length = if @is_slow { 380ms } else { 220ms }
+
+pub fn toggle_slow() { @is_slow = not @is_slow }
+
+pub fn toggle_mute() { @is_muted = not @is_muted }
+
+// Whatever is playing starts again in the new style.
+pub fn choose_style(chosen: Style) {
+  @style = chosen
+  if @playing is some(selection) { play(selection) }
+}
+
+pub fn toggle(selection: Selection) {
+  if @playing == selection { stop() } else { play(selection) }
+}
+
+pub fn stop() {
+  play.stop()
+  @playing = none
+  @playhead = none
+}
+
+// Sounds one hit at once, as it's marked.
+pub fn strike(voice: Voice, beat: Beat) { emit(sound_of(voice, beat), 0ms) }
+
+action play(selection: Selection) {
+  restart if running
+
+  @playing = selection
+  @playhead = none
+  await perform(cues_for(bars_in(selection), @style))
+  @playing = none
+  @playhead = none
+}
+
+fn bars_in(selection: Selection) -> List<Size> {
+  match selection {
+    :whole_night => List.filled_by(game.sheet.notes.size, bar => bar)
+    :bar(bar) => [bar]
+  }
+}
+
+// The sheet is read afresh on each beat, so a change is heard even while it's playing.
+fn perform(cues: [Cue]) {
+  var due = Clock.monotonic() + lead
+  for cue in cues {
+    // A hidden tab's timers are too slow to keep time.
+    if not Window.is_visible() { return }
+
+    // After a stall, the music carries on from here, and doesn't rush to catch up.
+    now = Clock.monotonic()
+    if due < now { due = now }
+    emit(:clock_tick, due - now)
+    for voice in cue.strikers(game.sheet) { emit(sound_of(voice, cue.beat), due - now) }
+
+    await sleep_until(due)
+    @playhead = cue
+    due = due + @beat_length
+    await sleep_until(due - lead)
+  }
+}
+
+fn sleep_until(time: MonotonicTime) { await sleep(max(time - Clock.monotonic(), 0ms)) }
+
+fn emit(sound: Sound, delay: Duration) {
+  if not @is_muted { Speaker.play(sound, delay) }
+}

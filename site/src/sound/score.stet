@@ -1,0 +1,38 @@
+// Turns a sheet into what's heard. It never sees the answer, so the ear learns nothing that the eye
+// can't.
+import ../rules/argument { Voice }
+import ../rules/rhythm { Beat, beats_in_bar }
+import ../rules/sheet { Sheet }
+import ./synth { Sound }
+
+pub table Style | label: Str {
+  in_turn       | "In turn"
+  together      | "Together"
+}
+
+// One beat of a performance. Both voices play unless one has a solo.
+pub data Cue { bar: Size, beat: Beat, solo: Voice? }
+
+pub fn Cue.includes(self, voice: Voice) -> Bool { (@solo else voice) == voice }
+
+pub fn cues_for(bars: [Size], style: Style) -> List<Cue> {
+  passes: List<Voice?> = if style == :together { [none] } else { [:dancer, :broom] }
+  bars.flat_map(bar => passes.flat_map(solo => List.filled_by(beats_in_bar, beat => Cue {
+    bar,
+    beat,
+    solo,
+  })))
+}
+
+pub fn Cue.strikers(self, sheet: Sheet) -> List<Voice> {
+  claim every voice: Voice {
+    result.has(voice) == (@includes(voice) and sheet.notes[@bar].line(voice).mark(@beat) == :yes)
+  }
+
+  Voice.all.filter(voice => @includes(voice) and sheet.notes[@bar].line(voice).hits.has(@beat))
+}
+
+// The dancer goes from heel to toe, so that a run of taps doesn't sound like a machine.
+pub fn sound_of(voice: Voice, beat: Beat) -> Sound {
+  if voice == :broom { :knock } else if beat % 2 == 0 { :heel } else { :toe }
+}

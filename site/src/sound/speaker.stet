@@ -1,0 +1,66 @@
+// Plays the synthesized sounds through Web Audio. It's a port so that the tests can listen in.
+import browser
+import ./synth { Sound, sample_rate, samples_of }
+
+pub port Speaker {
+  play(sound: Sound, delay: Duration)
+}
+
+pub data WebAudio {}
+
+pub WebAudio is Speaker {
+  fn play(self, sound: Sound, delay: Duration) { play_through_browser(sound, delay) }
+}
+
+data Mixer { context: AudioContext, input: DynamicsCompressorNode }
+
+// A browser allows sound only after a click or a key press, so this is made for the first one.
+var mixer: Mixer? = none
+var buffers = Map<Sound, AudioBuffer>()
+
+// How far the audio clock is ahead of the page's, in seconds.
+var clock_gap = 0.0
+
+fn play_through_browser(sound: Sound, delay: Duration) {
+  if @mixer is none and window.supports("AudioContext") { @mixer = new_mixer() }
+  output = @mixer else return
+  if output.context.state != :running { wake(output.context) }
+
+  start = audio_time(output.context, delay)
+  source = AudioBufferSourceNode(output.context, buffer: buffer_for(sound))
+  source.connect(output.input)
+  source.start(start)
+}
+
+// The compressor keeps sounds that land together from clipping.
+fn new_mixer() -> Mixer {
+  context = AudioContext()
+  input = DynamicsCompressorNode(context, threshold: -8, knee: 6, ratio: 12, attack: 0.001)
+  input.connect(context.destination)
+  Mixer { context, input }
+}
+
+// If the browser refuses, the page stays silent and the next sound asks again.
+action wake(context: AudioContext) {
+  overlap if running
+
+  await context.resume() catch _ {}
+}
+
+// The audio clock moves in coarse steps, which would make a rhythm limp. So this goes by the page's
+// clock, and measures the gap between the two again only when they've drifted apart.
+fn audio_time(context: AudioContext, delay: Duration) -> F64 {
+  now = F64(Clock.monotonic_micros()) / 1e6
+  gap = context.current_time - now
+  if (gap - @clock_gap).abs() > 0.04 { @clock_gap = gap }
+  max(now + @clock_gap + F64(delay.ms()) / 1000.0, context.current_time)
+}
+
+fn buffer_for(sound: Sound) -> AudioBuffer {
+  if @buffers.get(sound) is some(buffer) { return buffer }
+  samples = samples_of(sound)
+  buffer = AudioBuffer(length: samples.size, sample_rate: sample_rate)
+  buffer.copy_to_channel(samples, 0)
+  @buffers[sound] = buffer
+  buffer
+}

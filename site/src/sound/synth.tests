@@ -1,0 +1,27 @@
+fn peak(samples: [F32]) -> F64 {
+  var highest = 0.0
+  for sample in samples { highest = max(highest, F64(sample).abs()) }
+  highest
+}
+
+// How often the wave crosses zero in its first 50 ms, which rises with its pitch.
+fn crossings(samples: [F32]) -> Int {
+  var count = 0
+  for at in 1..sample_rate / 20 {
+    if (samples[at - 1] < 0.0) != (samples[at] < 0.0) { count += 1 }
+  }
+
+  count
+}
+
+test "each sound can be heard, doesn't clip, and has died away by its end" {
+  samples = samples_of(each(Sound.toe, Sound.heel, Sound.knock, Sound.clock_tick))
+  expect 0.02 < peak(samples) < 0.7
+  expect peak(samples[samples.size - 100..]) < 0.002
+}
+
+test "a tap is far brighter than a knock, and both are far louder than the clock" {
+  (tap, knock) = (samples_of(each(Sound.toe, Sound.heel)), samples_of(:knock))
+  expect crossings(tap) > 5 * crossings(knock)
+  expect min(peak(tap), peak(knock)) > 5.0 * peak(samples_of(:clock_tick))
+}
