@@ -1,4 +1,75 @@
 .page {
-  max-width: 50rem;
+  display: grid;
+  grid-template-columns: 21.5rem minmax(0, 1fr);
+  align-content: start;
+  align-items: start;
+  gap: 1rem 2rem;
+  max-width: 73rem;
+  min-height: 100dvh;
   margin: 0 auto;
+  padding: 1rem 1.5rem;
+  background: none;
+  color: var(--text);
+}
+
+.masthead {
+  grid-column: 1 / -1;
+  display: flex;
+  flex-wrap: wrap;
+  align-items: center;
+  justify-content: space-between;
+  gap: 0.6rem 1.5rem;
+}
+
+h1 {
+  margin: 0;
+  color: var(--text);
+  font-size: 2rem;
+  line-height: 1.1;
+}
+
+h1 em {
+  color: var(--broom);
+}
+
+aside {
+  position: sticky;
+  top: 1rem;
+  display: grid;
+  gap: 0.6rem;
+}
+
+/* In one column, the picture comes before the puzzle and the rest of the side comes after it. */
+@media (max-width: 1040px) {
+  .page {
+    grid-template-columns: minmax(0, 1fr);
+    max-width: 48rem;
+  }
+
+  aside {
+    display: contents;
+  }
+
+  .picture {
+    justify-self: center;
+    width: min(100%, 15rem);
+  }
+
+  .listening {
+    order: 1;
+  }
+}
+
+@media (max-width: 720px) {
+  .page {
+    padding: 0.75rem 0.35rem;
+  }
+
+  .masthead {
+    justify-content: center;
+  }
+
+  h1 {
+    font-size: 1.6rem;
+  }
 }

@@ -1,5 +1,6 @@
 import ./board/board { Board }
 import ./dock { Dock }
+import ./scene/scene { Scene }
 import ./sound/controls { ListeningOptions }
 import ./sound/speaker { Speaker, WebAudio }
 
@@ -7,13 +8,16 @@ with Speaker = WebAudio {}
 
 view Page() {
   <div class="page dark">
-    <header>
-      <h1>"The Broom Answers Back"</h1>
+    <header class="masthead">
+      <h1>"The Broom " <em>"Answers Back"</em></h1>
     </header>
+    <aside>
+      <div class="picture"><Scene/></div>
+      <div class="listening"><ListeningOptions/></div>
+    </aside>
     <main>
       <Board/>
       <Dock/>
     </main>
-    <ListeningOptions/>
   </div>
 }

@@ -18,6 +18,10 @@ pub var is_muted = false
 pub var playing: Selection? = none
 pub var playhead: Cue? = none
 
+// How many times each has struck, which is what the picture moves to.
+pub var taps_struck = 0
+pub var knocks_struck = 0
+
 live beat_length = if @is_slow { 380ms } else { 220ms }
 
 pub fn toggle_slow() { @is_slow = not @is_slow }
@@ -41,7 +45,14 @@ pub fn stop() {
 }
 
 // Sounds one hit at once, as it's marked.
-pub fn strike(voice: Voice, beat: Beat) { emit(sound_of(voice, beat), 0ms) }
+pub fn strike(voice: Voice, beat: Beat) {
+  emit(sound_of(voice, beat), 0ms)
+  act_out(voice)
+}
+
+fn act_out(voice: Voice) {
+  if voice == :dancer { @taps_struck += 1 } else { @knocks_struck += 1 }
+}
 
 action play(selection: Selection) {
   restart if running
@@ -71,10 +82,12 @@ fn perform(cues: [Cue]) {
     now = Clock.monotonic()
     if due < now { due = now }
     emit(:clock_tick, due - now)
-    for voice in cue.strikers(game.sheet) { emit(sound_of(voice, cue.beat), due - now) }
+    strikers = cue.strikers(game.sheet)
+    for voice in strikers { emit(sound_of(voice, cue.beat), due - now) }
 
     await sleep_until(due)
     @playhead = cue
+    for voice in strikers { act_out(voice) }
     due = due + @beat_length
     await sleep_until(due - lead)
   }
