@@ -39,6 +39,33 @@ aside {
   gap: 0.6rem;
 }
 
+.introduction {
+  margin-bottom: 1.1rem;
+  padding: 0 0.5rem;
+}
+
+.introduction h2 {
+  margin: 0 0 0.2rem;
+  color: var(--text);
+  font-size: 1.5rem;
+}
+
+.introduction h2 span {
+  color: var(--dancer);
+}
+
+.introduction p {
+  margin: 0;
+  color: var(--soft-text);
+  font-size: 0.92rem;
+}
+
+.introduction .opening {
+  margin-bottom: 0.3rem;
+  color: var(--text);
+  font: italic 1.1rem / 1.35 var(--font-heading);
+}
+
 /* In one column, the picture comes before the puzzle and the rest of the side comes after it. */
 @media (max-width: 1040px) {
   .page {

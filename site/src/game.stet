@@ -1,14 +1,26 @@
 // The night that's being played, and the player's marks on it.
+import router
 import ./rules/night { Night }
 import ./rules/notes { Mark }
 import ./rules/setter { puzzle_for }
 import ./rules/sheet { Place, Sheet }
 import ./sound/playback
 
-pub live night = Night {}
+pub live night = night_in_address() else Night {}
 pub live puzzle = puzzle_for(@night)
 pub var sheet = Sheet(@puzzle.clues)
 pub live is_solved = @sheet.spells_out(@puzzle.answer)
+
+fn night_in_address() -> Night? {
+  Night.parse(try router.query("week"), try router.query("day"))
+}
+
+task begin_night {
+  restart on @night
+
+  playback.stop()
+  @sheet = Sheet(@puzzle.clues)
+}
 
 pub fn write(place: Place, mark: Mark) {
   if @is_solved or @sheet.is_printed(place) { return }

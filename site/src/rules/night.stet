@@ -17,3 +17,12 @@ pub table Day | label: Str | bars: Size | effort: Effort | hits: Size | totals: 
 pub type Week = Int where it >= 1
 
 pub data Night { week: Week = 1, day: Day = :monday }
+
+// Reads a night from the two parts of its address.
+pub fn Night.parse(week: Str, day: Str) -> Night? {
+  Night { week: try Week.of(try week.to_int()), day: try Day.from_name(day) }
+}
+
+pub fn Night.weeks_later(self, count: Int) -> Night? {
+  Night { week: try Week.of(try @week.checked_add(count)), day: @day }
+}

@@ -1,0 +1,41 @@
+// The nights of the week, drawn as a row of windows.
+import icons { Icon }
+import ./game
+import ./rules/night { Day, Night }
+
+pub fn address_of(night: Night) -> Href { "?week={night.week}&day={night.day.name}" }
+
+pub view WeekNav() {
+  live week = game.night.week
+
+  <nav aria-label="Nights">
+    <div class="weeks">
+      <WeekLink night={game.night.weeks_later(-1)} label="Previous week" icon={icons.chevron_left}/>
+      <span>"Week {@week}"</span>
+      <WeekLink night={game.night.weeks_later(1)} label="Next week" icon={icons.chevron_right}/>
+    </div>
+    <div class="days">
+      for day in Day.all { <NightLink night={Night { week: @week, day }}/> }
+    </div>
+  </nav>
+}
+
+view WeekLink(night: Night?, label: Str, icon: icons.Drawing) {
+  if night is some(other) {
+    <a class="step" href={address_of(other)} aria-label={label}><Icon name={icon}/></a>
+  } else {
+    <span class="step"></span>
+  }
+}
+
+view NightLink(night: Night) {
+  <a
+    class="night"
+    href={address_of(night)}
+    aria-label={night.day.label}
+    aria-current={if night == game.night { "page" }}
+  >
+    <span class="window"></span>
+    {night.day.label.first_bytes(3)}
+  </a>
+}
