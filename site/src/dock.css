@@ -36,3 +36,8 @@
   display: flex;
   gap: 0.4rem;
 }
+
+.edits {
+  display: flex;
+  margin-left: auto;
+}

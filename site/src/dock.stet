@@ -1,4 +1,5 @@
 // The strip that stays at the foot of the window, with the page's one message.
+import icons { Icon }
 import ./game
 import ./sound/controls { ListenButton }
 import ./words
@@ -8,8 +9,35 @@ pub view Dock() {
     <div class="message" role="status"><Message/></div>
     <div class="buttons">
       <ListenButton/>
+      <div class="edits">
+        <EditButton
+          label="Undo"
+          icon={icons.undo_2}
+          disabled={not game.history.can_undo()}
+          on.click={game.step_back()}
+        />
+        <EditButton
+          label="Redo"
+          icon={icons.redo_2}
+          disabled={not game.history.can_redo()}
+          on.click={game.step_forward()}
+        />
+        <EditButton
+          label="Start over"
+          icon={icons.eraser}
+          disabled={game.is_untouched}
+          on.click={game.start_over()}
+        />
+      </div>
     </div>
   </div>
+}
+
+view EditButton(label: Str, icon: icons.Drawing, ...button) {
+  <button class="ghost" aria-label={label} ...>
+    <Icon name={icon}/>
+    <span class="wide-only">{label}</span>
+  </button>
 }
 
 view Message() {

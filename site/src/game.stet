@@ -1,15 +1,28 @@
 // The night that's being played, and the player's marks on it.
 import router
+import storage
+import extra/undo
 import ./rules/night { Night }
 import ./rules/notes { Mark }
+import ./rules/progress { Progress }
 import ./rules/setter { puzzle_for }
 import ./rules/sheet { Place, Sheet }
 import ./sound/playback
 
-pub live night = night_in_address() else Night {}
+// Undo would erase what another tab has written, so that ends the history.
+live saved = storage.slot("progress", Progress {}, on.outside_change: @history.clear())
+pub live progress = @saved.value
+
+// An address that names no night carries on from the last visit.
+var night_on_arrival = @progress.latest
+
+pub live night = night_in_address() else @night_on_arrival
 pub live puzzle = puzzle_for(@night)
-pub var sheet = Sheet(@puzzle.clues)
+pub live sheet = @progress.of_night(@night).restore(@puzzle.clues)
 pub live is_solved = @sheet.spells_out(@puzzle.answer)
+pub live is_untouched = @sheet == Sheet(@puzzle.clues)
+
+pub var history = undo.History<Sheet>.new()
 
 fn night_in_address() -> Night? {
   Night.parse(try router.query("week"), try router.query("day"))
@@ -19,12 +32,12 @@ task begin_night {
   restart on @night
 
   playback.stop()
-  @sheet = Sheet(@puzzle.clues)
+  @history.clear()
 }
 
 pub fn write(place: Place, mark: Mark) {
   if @is_solved or @sheet.is_printed(place) { return }
-  @sheet.write(place, mark)
+  change(it => it.write(place, mark))
   if mark == :yes and place.cell is :beat(voice, beat) { playback.strike(voice, beat) }
 }
 
@@ -33,4 +46,31 @@ pub fn cycle(place: Place) { write(place, @sheet.mark(place).next()) }
 
 pub fn toggle(place: Place, mark: Mark) {
   write(place, if @sheet.mark(place) == mark { :blank } else { mark })
+}
+
+pub fn start_over() {
+  blank = Sheet(@puzzle.clues)
+  change(it => it = blank)
+}
+
+pub fn step_back() {
+  var earlier = copy @sheet
+  if @history.undo(edit earlier) { save(earlier) }
+}
+
+pub fn step_forward() {
+  var later = copy @sheet
+  if @history.redo(edit later) { save(later) }
+}
+
+// Each change is one step for Undo.
+fn change(make_change: fn(edit Sheet)) {
+  var changed = copy @sheet
+  @history.change(edit changed, make_change)
+  save(changed)
+}
+
+fn save(changed: Sheet) {
+  (tonight, solves) = (@night, changed.spells_out(@puzzle.answer))
+  @saved.change(it => it.record(tonight, changed, solves))
 }

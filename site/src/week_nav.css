@@ -60,3 +60,8 @@ a:hover {
     linear-gradient(var(--night) 0 0) center / 100% 2px no-repeat,
     var(--pane, var(--line));
 }
+
+.lit .window {
+  --pane: var(--dancer);
+  box-shadow: 0 0 12px color-mix(in srgb, var(--dancer) 60%, transparent);
+}

@@ -1,4 +1,4 @@
-// The nights of the week, drawn as a row of windows.
+// The nights of the week, drawn as a row of windows. A solved night has its light on.
 import icons { Icon }
 import ./game
 import ./rules/night { Day, Night }
@@ -29,10 +29,13 @@ view WeekLink(night: Night?, label: Str, icon: icons.Drawing) {
 }
 
 view NightLink(night: Night) {
+  live is_solved = game.progress.of_night(night).is_solved
+
   <a
     class="night"
+    class.lit={@is_solved}
     href={address_of(night)}
-    aria-label={night.day.label}
+    aria-label="{night.day.label}{if @is_solved { ", solved" } else { "" }}"
     aria-current={if night == game.night { "page" }}
   >
     <span class="window"></span>
