@@ -17,6 +17,7 @@
   --broom: #55d6c2;
   --borrowed: #b79cff;
   --spark: #fff6c9;
+  --hint: #8fd0ff;
   --clash: #ff7385;
 }
 

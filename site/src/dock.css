@@ -41,3 +41,11 @@
   display: flex;
   margin-left: auto;
 }
+
+.hint {
+  color: var(--hint);
+}
+
+.hint-button {
+  min-width: 7.2rem;
+}

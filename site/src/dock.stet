@@ -9,6 +9,7 @@ pub view Dock() {
     <div class="message" role="status"><Message/></div>
     <div class="buttons">
       <ListenButton/>
+      <HintButton/>
       <div class="edits">
         <EditButton
           label="Undo"
@@ -33,6 +34,17 @@ pub view Dock() {
   </div>
 }
 
+view HintButton() {
+  <button class="hint-button" disabled={game.is_solved} on.click={game.advance_hint()}>
+    <Icon name={icons.lightbulb}/>
+    match game.hint {
+      none => "Hint"
+      some(:mistake(_)) => "Rub it out"
+      some(:step(_)) => "Fill it in"
+    }
+  </button>
+}
+
 view EditButton(label: Str, icon: icons.Drawing, ...button) {
   <button class="ghost" aria-label={label} ...>
     <Icon name={icon}/>
@@ -43,6 +55,11 @@ view EditButton(label: Str, icon: icons.Drawing, ...button) {
 view Message() {
   if game.is_solved {
     <p>"Solved!"</p>
+  } else if game.hint is some(hint) {
+    <p class="hint"><b>"Bar {hint.bar() + 1}: "</b>"{words.explain(hint, game.sheet)}."</p>
+    <button class="ghost icon" aria-label="Put the hint away" on.click={game.put_hint_away()}>
+      <Icon name={icons.x}/>
+    </button>
   } else if game.sheet.first_clash() is some((bar, clash)) {
     <p class="clash">"In bar {bar + 1}, {words.complaint(clash)}."</p>
   } else {

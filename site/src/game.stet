@@ -2,6 +2,7 @@
 import router
 import storage
 import extra/undo
+import ./rules/hint { hint_for }
 import ./rules/night { Night }
 import ./rules/notes { Mark }
 import ./rules/progress { Progress }
@@ -24,6 +25,9 @@ pub live is_untouched = @sheet == Sheet(@puzzle.clues)
 
 pub var history = undo.History<Sheet>.new()
 
+var wants_hint = false
+pub live hint = if @wants_hint and not @is_solved { hint_for(@sheet, @puzzle.answer) } else { none }
+
 fn night_in_address() -> Night? {
   Night.parse(try router.query("week"), try router.query("day"))
 }
@@ -33,6 +37,7 @@ task begin_night {
 
   playback.stop()
   @history.clear()
+  @wants_hint = false
 }
 
 pub fn write(place: Place, mark: Mark) {
@@ -47,6 +52,20 @@ pub fn cycle(place: Place) { write(place, @sheet.mark(place).next()) }
 pub fn toggle(place: Place, mark: Mark) {
   write(place, if @sheet.mark(place) == mark { :blank } else { mark })
 }
+
+// The first press shows a hint, and the second acts on it.
+pub fn advance_hint() {
+  if @hint is some(shown) {
+    change(it => shown.follow(edit it))
+  } else {
+    @wants_hint = true
+    if @hint is some(shown) { Window.scroll_into_view("bar-{shown.bar() + 1}") }
+  }
+}
+
+pub fn put_hint_away() { @wants_hint = false }
+
+pub fn is_hinted(place: Place) -> Bool { @hint is some(shown) and shown.points_at(place) }
 
 pub fn start_over() {
   blank = Sheet(@puzzle.clues)
@@ -71,6 +90,7 @@ fn change(make_change: fn(edit Sheet)) {
 }
 
 fn save(changed: Sheet) {
+  @wants_hint = false
   (tonight, solves) = (@night, changed.spells_out(@puzzle.answer))
   @saved.change(it => it.record(tonight, changed, solves))
 }

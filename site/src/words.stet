@@ -1,7 +1,10 @@
 // How the page names things and explains its reasons.
 import ./rules/argument { Voice }
 import ./rules/clash { Clash }
-import ./rules/notes { Mark }
+import ./rules/hint { Hint }
+import ./rules/notes { Cell, Mark }
+import ./rules/reasoner { Deduction }
+import ./rules/sheet { Sheet }
 import ./rules/rhythm { Beat }
 import ./rules/trick { Trick }
 
@@ -38,4 +41,52 @@ fn thread_rule(trick: Trick, beat: Beat) -> Text {
   }
 
   "in {trick.noun}, the broom's beat {beat + 1} copies the dancer's beat {from + 1}"
+}
+
+// A hint in words, to follow the number of its bar.
+pub fn explain(hint: Hint, sheet: Sheet) -> Text {
+  match hint {
+    :mistake(place) => explain_mistake(place.cell, sheet.mark(place))
+    :step(step) if step.deduction.dead_end is none => explain_glance(step.deduction)
+    :step(step) => explain_dead_end(step.deduction)
+  }
+}
+
+fn explain_mistake(cell: Cell, mark: Mark) -> Text {
+  match cell {
+    :beat(voice, beat) => "the {voice.name}'s beat {beat + 1} isn't a {beat_state(voice, mark)}"
+    :trick(trick) if mark == :yes => "this reply isn't {trick.noun}"
+    :trick(trick) => "{trick.label} was crossed out too soon"
+  }
+}
+
+fn explain_glance(deduction: Deduction) -> Text {
+  cell = deduction.cells[0]
+  match (deduction.clash, cell) {
+    (:rest_on_spark(beat), _) => "beat {beat + 1} has a spark, so both strike on it"
+    (:together_without_spark(beat), :beat(voice, _)) => "the {voice.other().name} strikes on beat {beat + 1} and there's no spark, so the {voice.name} rests"
+    (:too_many_hits(voice, total), _) =>
+      "all {total} {hit_noun(voice)}s are there, so the {voice.name} rests on the other beats"
+    (:too_few_hits(voice, total), _) =>
+      "it takes every blank in the row to make {total} {hit_noun(voice)}s"
+    (:broken_thread(trick, beat), :trick(_)) =>
+      "{thread_rule(trick, beat)}. That doesn't fit, so cross out {trick.label}"
+    (:broken_thread(trick, beat), _) =>
+      "{thread_rule(trick, beat)}, so {statement(cell, deduction.mark)}"
+    (:no_trick_left, :trick(trick)) => "only {trick.label} is left"
+    else => "{complaint(deduction.clash)}, so {statement(cell, deduction.mark)}"
+  }
+}
+
+fn explain_dead_end(deduction: Deduction) -> Text {
+  (cell, mark) = (deduction.cells[0], deduction.mark)
+  "suppose {statement(cell, mark.opposite())}. The dotted marks follow, and then "
+    + "{complaint(deduction.clash)}. So {statement(cell, mark)}"
+}
+
+fn statement(cell: Cell, mark: Mark) -> Text {
+  match cell {
+    :beat(voice, beat) => "the {voice.name} {beat_state(voice, mark)}s on beat {beat + 1}"
+    :trick(trick) => "it {if mark == :yes { "is" } else { "isn't" }} {trick.noun}"
+  }
 }

@@ -12,11 +12,12 @@ import ./trick_picker { TrickPicker }
 pub view Board() {
   <div class="board">
     for bar, clues in game.sheet.clues key bar {
-      <Bar bar={bar} clues={clues} notes={game.sheet.notes[bar]}/>
+      <Bar bar={bar} clues={clues} notes={game.hint?.dead_end_in(bar) else game.sheet.notes[bar]}/>
     }
   </div>
 }
 
+// While a hint shows where a guess would lead, `notes` has more on it than the player's sheet.
 view Bar(bar: Size, clues: Clues, notes: Notes) {
   live clash = first_clash(clues, notes)
 

@@ -130,6 +130,22 @@
   scale: 1.3;
 }
 
+.beat.hinted .tile {
+  outline: 3px solid var(--hint);
+  outline-offset: -1px;
+}
+
+/* A mark that a hint only supposes is drawn as an outline. */
+.supposed[data-mark="yes"] .tile::after {
+  border: 2px dashed var(--voice);
+  background: none;
+  box-shadow: none;
+}
+
+.supposed[data-mark="no"] .tile::after {
+  background: repeating-linear-gradient(90deg, var(--soft-text) 0 2px, transparent 0 5px);
+}
+
 .clashing .tile {
   box-shadow: inset 0 0 0 3px var(--clash);
 }

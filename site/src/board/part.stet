@@ -50,6 +50,8 @@ view BeatButton(bar: Size, voice: Voice, beat: Beat, mark: Mark, is_clashing: Bo
     class.printed={@is_printed}
     class.borrowed={game.sheet.twin(@place) is not none}
     class.clashing={is_clashing}
+    class.hinted={game.is_hinted(@place)}
+    class.supposed={mark != game.sheet.mark(@place)}
     class.playing={@is_playing}
     data-mark={mark.name}
     data-beat={beat + 1}

@@ -52,6 +52,16 @@
   background: var(--clash);
 }
 
+.trick.hinted {
+  outline: 3px solid var(--hint);
+}
+
+.trick.supposed[data-mark="yes"] {
+  border: 2px dashed var(--broom);
+  background: var(--panel);
+  color: var(--broom);
+}
+
 .icon {
   flex: none;
   width: 1.25rem;

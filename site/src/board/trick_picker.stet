@@ -25,6 +25,8 @@ view TrickButton(bar: Size, trick: Trick, mark: Mark, is_clashing: Bool) {
     id="trick-{bar + 1}-{trick.name}"
     class="plain trick"
     class.clashing={is_clashing}
+    class.hinted={game.is_hinted(@place)}
+    class.supposed={mark != game.sheet.mark(@place)}
     data-mark={mark.name}
     aria-label="Bar {bar + 1}, {trick.label}{if mark == :no { ", crossed out" } else { "" }}"
     aria-pressed={mark == :yes}

@@ -4,6 +4,10 @@ import ./trick { Trick }
 
 pub type Voice = dancer | broom
 
+pub fn Voice.other(self) -> Voice {
+  if self == :dancer { :broom } else { :dancer }
+}
+
 // The reply isn't stored, so it can't be anything but the trick's reply to the bar.
 pub data Exchange { taps: Rhythm, trick: Trick }
 
