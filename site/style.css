@@ -21,6 +21,21 @@
   --clash: #ff7385;
 }
 
+/* The look's own buttons and dialogs take their colors from the night too. */
+:root,
+.dark {
+  --background: var(--night);
+  --foreground: var(--text);
+  --card: var(--panel);
+  --popover: var(--panel);
+  --muted: var(--panel);
+  --muted-foreground: var(--soft-text);
+  --secondary: var(--tile);
+  --accent: var(--tile);
+  --border: var(--line);
+  --primary: var(--dancer);
+}
+
 html,
 body {
   background: var(--night);

@@ -39,6 +39,11 @@ aside {
   gap: 0.6rem;
 }
 
+.listening {
+  display: grid;
+  gap: 0.6rem;
+}
+
 .introduction {
   margin-bottom: 1.1rem;
   padding: 0 0.5rem;
@@ -47,7 +52,8 @@ aside {
 .introduction h2 {
   margin: 0 0 0.2rem;
   color: var(--text);
-  font-size: 1.5rem;
+  font-family: var(--font-heading);
+  font-size: 1.6rem;
 }
 
 .introduction h2 span {

@@ -1,6 +1,9 @@
+import icons { Icon }
 import ./board/board { Board }
 import ./dock { Dock }
 import ./game
+import ./guide/help { Help }
+import ./guide/trick_cards { TrickCards }
 import ./story { chapter_for }
 import ./week_nav { WeekNav }
 import ./scene/scene { Scene }
@@ -9,21 +12,25 @@ import ./sound/speaker { Speaker, WebAudio }
 
 with Speaker = WebAudio {}
 
+var shows_help = false
+
 view Page() {
   <div class="page dark">
     <header class="masthead">
       <h1>"The Broom " <em>"Answers Back"</em></h1>
       <WeekNav/>
+      <button on.click={@shows_help = true}><Icon name={icons.book_open}/>"How to play"</button>
     </header>
     <aside>
       <div class="picture"><Scene/></div>
-      <div class="listening"><ListeningOptions/></div>
+      <div class="listening"><ListeningOptions/><TrickCards/></div>
     </aside>
     <main>
       <Introduction/>
       <Board/>
       <Dock/>
     </main>
+    if @shows_help { <Help on.close={@shows_help = false}/> }
   </div>
 }
 

@@ -62,6 +62,8 @@ view Message() {
     </button>
   } else if game.sheet.first_clash() is some((bar, clash)) {
     <p class="clash">"In bar {bar + 1}, {words.complaint(clash)}."</p>
+  } else if game.is_untouched {
+    <p>"Click a beat once for a hit, and twice for a rest."</p>
   } else {
     <p>
       "{game.sheet.count_named()} of {game.sheet.notes.size} tricks named. Nothing clashes so far."

@@ -9,14 +9,14 @@ pub fn chapter_for(day: Day) -> Chapter {
     :monday => Chapter {
       title: "The new tenant",
       opening: "Lottie taps a bar. Downstairs, Mr. Grimsby answers it with a broom.",
-      advice: "Fill in their hits, and name the trick in each reply. A spark marks every beat on "
-        + "which both strike, so start there.",
+      advice: "Fill in their hits, and name the trick in each reply. They strike together on the "
+        + "sparks and nowhere else, so start there. Along the ribbon, she borrows half of his reply.",
       ending: "Silence. Then, faintly, the sound of a man sweeping up plaster.",
     }
     :tuesday => Chapter {
       title: "A note under the door",
       opening: "“Some of us are trying to sleep,” it says. She reads it in her tap shoes.",
-      advice: "Where there's no spark, they don't both strike. Click a beat twice to mark a rest.",
+      advice: "Mark the rests as you find them. A row's total can then tell you the hits that are left.",
       ending: "A second note arrives. It says, “You rushed the third bar.”",
     }
     :wednesday => Chapter {

@@ -40,8 +40,7 @@ pub view Part(bar: Size, voice: Voice, clues: Clues, notes: Notes, clash: Clash?
 view BeatButton(bar: Size, voice: Voice, beat: Beat, mark: Mark, is_clashing: Bool) {
   live place = Place { bar, cell: :beat(voice, beat) }
   live is_printed = game.sheet.is_printed(@place)
-  live is_playing =
-    playback.playhead is some(cue) and cue.bar == bar and cue.beat == beat and cue.includes(voice)
+  live is_playing = playback.playing is not some(:example(_)) and playback.is_at(bar, voice, beat)
   live state = "{if @is_printed { "known " } else { "" }}{words.beat_state(voice, mark)}"
 
   <button

@@ -2,6 +2,8 @@
 import ../game
 import ../rules/argument { Voice }
 import ../rules/rhythm { Beat }
+import ../guide/example { example_sheet }
+import ../rules/trick { Trick }
 import ./score { Cue, Style, cues_for, sound_of }
 import ./speaker { Speaker }
 import ./synth { Sound }
@@ -9,20 +11,26 @@ import ./synth { Sound }
 // A sound is handed over this long before it's due, so that a late timer doesn't move it.
 const lead = 60ms
 
-pub type Selection = whole_night | bar(bar: Size)
+pub type Selection = whole_night | bar(bar: Size) | example(trick: Trick)
 
 pub var style = Style.in_turn
 pub var is_slow = false
 pub var is_muted = false
 
 pub var playing: Selection? = none
-pub var playhead: Cue? = none
+var playhead: Cue? = none
 
 // How many times each has struck, which is what the picture moves to.
 pub var taps_struck = 0
 pub var knocks_struck = 0
 
 live beat_length = if @is_slow { 380ms } else { 220ms }
+
+live sheet = if @playing is some(:example(trick)) { example_sheet(trick) } else { game.sheet }
+
+pub fn is_at(bar: Size, voice: Voice, beat: Beat) -> Bool {
+  @playhead is some(cue) and cue.bar == bar and cue.beat == beat and cue.includes(voice)
+}
 
 pub fn toggle_slow() { @is_slow = not @is_slow }
 
@@ -68,6 +76,7 @@ fn bars_in(selection: Selection) -> List<Size> {
   match selection {
     :whole_night => List.filled_by(game.sheet.notes.size, bar => bar)
     :bar(bar) => [bar]
+    :example(_) => [0]
   }
 }
 
@@ -82,7 +91,7 @@ fn perform(cues: [Cue]) {
     now = Clock.monotonic()
     if due < now { due = now }
     emit(:clock_tick, due - now)
-    strikers = cue.strikers(game.sheet)
+    strikers = cue.strikers(@sheet)
     for voice in strikers { emit(sound_of(voice, cue.beat), due - now) }
 
     await sleep_until(due)

@@ -1,0 +1,39 @@
+// The rules of the puzzle, in a dialog.
+import widgets/dialog
+import ./trick_cards { TrickCards }
+
+pub view Help(on.close) {
+  <dialog.Dialog class="help" aria-label="How to play" on.close={on.close()}>
+    <h2 tabindex="-1" autofocus>"How to play"</h2>
+    <p>
+      "Each bar has eight beats. The dancer " <b class="dancer">"taps"</b>
+      " the top row, and the broom " <b class="broom">"knocks"</b>
+      " its reply in the row below. Find every hit, and name the trick in every reply. "
+      "There's just one answer, and you can reach it without guessing, or with the sound off."
+    </p>
+    <h3>"Each reply is one of four tricks"</h3>
+    <TrickCards/>
+    <h3>"The clues"</h3>
+    <ul>
+      <li><b>"A solid tile"</b>" is a known hit."</li>
+      <li><b>"A total"</b>" counts the hits in its row."</li>
+      <li>
+        <b class="spark">"A spark"</b>
+        " in the floor means that both strike on that beat. Where there's none, they don't both "
+        "strike, unless a rug hides that bar's sparks."
+      </li>
+      <li>
+        <b class="ribbon">"A ribbon"</b>
+        " shows which half of a reply the dancer borrows to open her next bar. "
+        "Mark either end, and the other follows."
+      </li>
+    </ul>
+    <h3>"Marking"</h3>
+    <p>
+      "Click a beat once for a hit, twice for a rest and again to rub it out. "
+      "Tricks work the same way: once to name one, and twice to cross it out. "
+      "A right click goes straight to a rest or a cross. Those are only notes, so you can leave them out."
+    </p>
+    <footer><button class="primary" on.click={on.close()}>"Back to the puzzle"</button></footer>
+  </dialog.Dialog>
+}
