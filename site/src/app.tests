@@ -1,4 +1,4 @@
-import test_tabs { css, open_tab }
+import test_tabs { css, open_tab, role }
 import ./player { beat, fill_bar, row, solve_monday, trick }
 
 with test_tabs
@@ -51,16 +51,18 @@ test "a reply has one name, and a second click crosses it out" {
 test "the right hits and tricks solve the night, which then can't be spoiled" {
   tab = open_tab("/")
   solve_monday(tab)
-  expect tab.is_visible("Solved!")
+  expect tab.has_text(role(:status), "Solved!")
   tab.click(beat(1, "dancer", 2))
   expect row(tab, 1, "dancer") == "Xx?X??x?"
+  tab.click("On to Tuesday")
+  expect tab.address() == "/?week=1&day=tuesday"
 }
 
 test "the right hits with a wrong trick don't" {
   tab = open_tab("/")
   fill_bar(tab, 1, "xx.x..x.", ".xx.x..x", "echo")
   fill_bar(tab, 2, "x..xxx.x", "x.xxx..x", "stretch")
-  expect not tab.is_visible("Solved!")
+  expect not tab.has_text(role(:status), "Solved!")
   tab.click(trick(2, "reverse"))
-  expect tab.is_visible("Solved!")
+  expect tab.has_text(role(:status), "Solved!")
 }

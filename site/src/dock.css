@@ -49,3 +49,21 @@
 .hint-button {
   min-width: 7.2rem;
 }
+
+.dock.solved {
+  border-color: var(--dancer);
+}
+
+.ending {
+  color: var(--text);
+  font: italic 1.1rem / 1.25 var(--font-heading);
+}
+
+.ending b {
+  color: var(--dancer);
+  font-style: normal;
+}
+
+.message > :not(p) {
+  flex: none;
+}

@@ -1,15 +1,17 @@
 // The strip that stays at the foot of the window, with the page's one message.
 import icons { Icon }
 import ./game
-import ./sound/controls { ListenButton }
+import ./sound/controls { EncoreButton, ListenButton }
+import ./story { chapter_for }
+import ./week_nav { address_of }
 import ./words
 
 pub view Dock() {
-  <div class="dock">
+  <div class="dock" class.solved={game.is_solved}>
     <div class="message" role="status"><Message/></div>
     <div class="buttons">
       <ListenButton/>
-      <HintButton/>
+      if game.is_solved { <EncoreButton/> } else { <HintButton/> }
       <div class="edits">
         <EditButton
           label="Undo"
@@ -35,7 +37,7 @@ pub view Dock() {
 }
 
 view HintButton() {
-  <button class="hint-button" disabled={game.is_solved} on.click={game.advance_hint()}>
+  <button class="hint-button" on.click={game.advance_hint()}>
     <Icon name={icons.lightbulb}/>
     match game.hint {
       none => "Hint"
@@ -54,7 +56,16 @@ view EditButton(label: Str, icon: icons.Drawing, ...button) {
 
 view Message() {
   if game.is_solved {
-    <p>"Solved!"</p>
+    <p class="ending"><b>"Solved! "</b>{chapter_for(game.night.day).ending}</p>
+    if game.night.next() is some(next) {
+      <a class="button primary" href={address_of(next)}>
+        if next.week == game.night.week {
+          "On to {next.day.label}"
+        } else {
+          "On to week {next.week}"
+        }
+      </a>
+    }
   } else if game.hint is some(hint) {
     <p class="hint"><b>"Bar {hint.bar() + 1}: "</b>"{words.explain(hint, game.sheet)}."</p>
     <button class="ghost icon" aria-label="Put the hint away" on.click={game.put_hint_away()}>

@@ -93,4 +93,5 @@ fn save(changed: Sheet) {
   @wants_hint = false
   (tonight, solves) = (@night, changed.spells_out(@puzzle.answer))
   @saved.change(it => it.record(tonight, changed, solves))
+  if solves { playback.play(:finale) } else if playback.playing == :finale { playback.stop() }
 }

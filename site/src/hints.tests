@@ -50,7 +50,7 @@ test "a hint goes when it's put away, a mark is made or the night changes" {
 test "the hints alone solve a night, and each kind of step is put in words" {
   tab = open_tab("/")
   var said = List<Text>()
-  while tab.is_enabled("Hint") {
+  while tab.is_visible("Hint") {
     tab.click("Hint")
     said.push(message(tab))
     tab.click("Fill it in")

@@ -75,7 +75,7 @@
 }
 
 @media (hover: hover) {
-  .beat:not(.printed):hover .tile {
+  .beat:not(.printed, .settled):hover .tile {
     background: var(--line);
   }
 }
@@ -93,18 +93,21 @@
   box-shadow: 0 0 14px color-mix(in srgb, var(--voice) 45%, transparent);
 }
 
-.beat[data-mark="no"] .tile {
+.beat[data-mark="no"] .tile,
+.settled[data-mark="blank"] .tile {
   background: var(--panel);
 }
 
-[data-mark="no"] .tile::after {
+[data-mark="no"] .tile::after,
+.settled[data-mark="blank"] .tile::after {
   width: 26%;
   height: 3px;
   border-radius: 2px;
   background: var(--soft-text);
 }
 
-.printed {
+.printed,
+.settled {
   cursor: default;
 }
 

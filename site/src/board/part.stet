@@ -47,6 +47,7 @@ view BeatButton(bar: Size, voice: Voice, beat: Beat, mark: Mark, is_clashing: Bo
     id="beat-{bar + 1}-{voice.name}-{beat + 1}"
     class="plain beat"
     class.printed={@is_printed}
+    class.settled={game.is_solved}
     class.borrowed={game.sheet.twin(@place) is not none}
     class.clashing={is_clashing}
     class.hinted={game.is_hinted(@place)}

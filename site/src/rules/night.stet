@@ -26,3 +26,11 @@ pub fn Night.parse(week: Str, day: Str) -> Night? {
 pub fn Night.weeks_later(self, count: Int) -> Night? {
   Night { week: try Week.of(try @week.checked_add(count)), day: @day }
 }
+
+pub fn Night.next(self) -> Night? {
+  if Day.all.get(Int(@day) + 1) is some(day) { return Night { week: @week, day } }
+  Night { week: @week, day: :monday }.weeks_later(1)
+}
+
+expect Night { week: 3, day: :friday }.next() == Night { week: 3, day: :saturday }
+expect Night { week: 3, day: :sunday }.next() == Night { week: 4, day: :monday }

@@ -20,6 +20,7 @@ pub view Scene() {
     />
     <rect y="176" width="400" height="14" fill="#5b3d35"/>
     <path d="M0 183H400M60 176v7M200 176v7M330 176v7M120 183v7M270 183v7" stroke="#3a2527"/>
+    if playback.playing == :finale { <Music/> }
 
     // A new key replaces the element, which starts its animation again.
     if playback.taps_struck > 0 {
@@ -36,4 +37,13 @@ pub view Scene() {
       <text key={playback.knocks_struck} class="noise knock" x="268" y="216">"THUMP"</text>
     }
   </svg>
+}
+
+// Notes drift out of the gramophone while the band plays.
+view Music() {
+  <g class="music" transform="translate(300 62)">
+    for _ in 0..4 {
+      <path d="M0 0a5 4 0 1 1-2-3v-15l14-3v18a5 4 0 1 1-2-3v-10l-10 2z"/>
+    }
+  </g>
 }

@@ -1,10 +1,15 @@
 // The buttons for listening.
 import icons { Icon }
+import ../game
 import ./playback
 import ./score { Style }
 
 pub view ListenButton() {
-  <button class="primary listen" on.click={playback.toggle(:whole_night)}>
+  <button
+    class="listen"
+    class.primary={not game.is_solved}
+    on.click={playback.toggle(:whole_night)}
+  >
     if playback.playing == :whole_night {
       <Icon name={icons.square}/>
       "Stop"
@@ -12,6 +17,13 @@ pub view ListenButton() {
       <Icon name={icons.play}/>
       "Listen"
     }
+  </button>
+}
+
+pub view EncoreButton() {
+  <button on.click={playback.toggle(:finale)}>
+    <Icon name={icons.music}/>
+    if playback.playing == :finale { "Stop the band" } else { "Encore" }
   </button>
 }
 

@@ -2,8 +2,10 @@
 import ../game
 import ../rules/argument { Voice }
 import ../rules/rhythm { Beat }
-import ../guide/example { example_sheet }
+import ../guide/example { example_notes }
 import ../rules/trick { Trick }
+import ../rules/notes { Notes }
+import ./finale { finale_cues, sign_off }
 import ./score { Cue, Style, cues_for, sound_of }
 import ./speaker { Speaker }
 import ./synth { Sound }
@@ -11,7 +13,7 @@ import ./synth { Sound }
 // A sound is handed over this long before it's due, so that a late timer doesn't move it.
 const lead = 60ms
 
-pub type Selection = whole_night | bar(bar: Size) | example(trick: Trick)
+pub type Selection = whole_night | bar(bar: Size) | example(trick: Trick) | finale
 
 pub var style = Style.in_turn
 pub var is_slow = false
@@ -26,7 +28,11 @@ pub var knocks_struck = 0
 
 live beat_length = if @is_slow { 380ms } else { 220ms }
 
-live sheet = if @playing is some(:example(trick)) { example_sheet(trick) } else { game.sheet }
+live bars: List<Notes> = match @playing {
+  some(:example(trick)) => [example_notes(trick)]
+  some(:finale) => game.sheet.notes + sign_off
+  else => game.sheet.notes
+}
 
 pub fn is_at(bar: Size, voice: Voice, beat: Beat) -> Bool {
   @playhead is some(cue) and cue.bar == bar and cue.beat == beat and cue.includes(voice)
@@ -36,10 +42,10 @@ pub fn toggle_slow() { @is_slow = not @is_slow }
 
 pub fn toggle_mute() { @is_muted = not @is_muted }
 
-// Whatever is playing starts again in the new style.
+// Whatever is playing starts again in the new style, except for the finale, which has its own.
 pub fn choose_style(chosen: Style) {
   @style = chosen
-  if @playing is some(selection) { play(selection) }
+  if @playing is some(selection) and selection != :finale { play(selection) }
 }
 
 pub fn toggle(selection: Selection) {
@@ -62,25 +68,27 @@ fn act_out(voice: Voice) {
   if voice == :dancer { @taps_struck += 1 } else { @knocks_struck += 1 }
 }
 
-action play(selection: Selection) {
+pub action play(selection: Selection) {
   restart if running
 
   @playing = selection
   @playhead = none
-  await perform(cues_for(bars_in(selection), @style))
+  if selection == :finale { await sleep(500ms) }
+  await perform(cues_in(selection))
   @playing = none
   @playhead = none
 }
 
-fn bars_in(selection: Selection) -> List<Size> {
+fn cues_in(selection: Selection) -> List<Cue> {
   match selection {
-    :whole_night => List.filled_by(game.sheet.notes.size, bar => bar)
-    :bar(bar) => [bar]
-    :example(_) => [0]
+    :whole_night => cues_for(List.filled_by(game.sheet.notes.size, bar => bar), @style)
+    :bar(bar) => cues_for([bar], @style)
+    :example(_) => cues_for([0], @style)
+    :finale => finale_cues(game.sheet.notes.size)
   }
 }
 
-// The sheet is read afresh on each beat, so a change is heard even while it's playing.
+// The marks are read afresh on each beat, so a change is heard even while it's playing.
 fn perform(cues: [Cue]) {
   var due = Clock.monotonic() + lead
   for cue in cues {
@@ -90,14 +98,14 @@ fn perform(cues: [Cue]) {
     // After a stall, the music carries on from here, and doesn't rush to catch up.
     now = Clock.monotonic()
     if due < now { due = now }
-    emit(:clock_tick, due - now)
-    strikers = cue.strikers(@sheet)
+    for sound in cue.backing { emit(sound, due - now) }
+    strikers = cue.strikers(@bars)
     for voice in strikers { emit(sound_of(voice, cue.beat), due - now) }
 
     await sleep_until(due)
     @playhead = cue
     for voice in strikers { act_out(voice) }
-    due = due + @beat_length
+    due = due + @beat_length * cue.percent / 100
     await sleep_until(due - lead)
   }
 }

@@ -1,8 +1,8 @@
-// Turns a sheet into what's heard. It never sees the answer, so the ear learns nothing that the eye
+// Turns notes into what's heard. It never sees the answer, so the ear learns nothing that the eye
 // can't.
 import ../rules/argument { Voice }
 import ../rules/rhythm { Beat, beats_in_bar }
-import ../rules/sheet { Sheet }
+import ../rules/notes { Notes }
 import ./synth { Sound }
 
 pub table Style | label: Str {
@@ -10,8 +10,17 @@ pub table Style | label: Str {
   together      | "Together"
 }
 
-// One beat of a performance. Both voices play unless one has a solo.
-pub data Cue { bar: Size, beat: Beat, solo: Voice? }
+// One beat of a performance.
+pub data Cue {
+  bar: Size,
+  beat: Beat,
+  // Both voices play unless one has a solo.
+  solo: Voice?,
+  // With no band, a clock ticks, so that the rests can be counted.
+  backing: List<Sound> = [:clock_tick],
+  // How long it lasts, beside a plain beat.
+  percent: Int = 100,
+}
 
 pub fn Cue.includes(self, voice: Voice) -> Bool { (@solo else voice) == voice }
 
@@ -24,12 +33,12 @@ pub fn cues_for(bars: [Size], style: Style) -> List<Cue> {
   })))
 }
 
-pub fn Cue.strikers(self, sheet: Sheet) -> List<Voice> {
+pub fn Cue.strikers(self, bars: [Notes]) -> List<Voice> {
   claim every voice: Voice {
-    result.has(voice) == (@includes(voice) and sheet.notes[@bar].line(voice).mark(@beat) == :yes)
+    result.has(voice) == (@includes(voice) and bars[@bar].line(voice).mark(@beat) == :yes)
   }
 
-  Voice.all.filter(voice => @includes(voice) and sheet.notes[@bar].line(voice).hits.has(@beat))
+  Voice.all.filter(voice => @includes(voice) and bars[@bar].line(voice).hits.has(@beat))
 }
 
 // The dancer goes from heel to toe, so that a run of taps doesn't sound like a machine.

@@ -5,7 +5,10 @@ import random
 
 pub const sample_rate = 44100
 
-pub type Sound = toe | heel | knock | clock_tick
+// A MIDI note number, in which 60 is middle C.
+pub type Pitch = Int where 0 <= it <= 127
+
+pub type Sound = toe | heel | knock | clock_tick | bass(pitch: Pitch) | piano(pitch: Pitch)
 
 // `fade` is how many seconds it takes to fall to about a third.
 data Tone { hertz: F64, level: F64, fade: F64 }
@@ -35,6 +38,8 @@ fn recipe_for(sound: Sound) -> Recipe {
       tones: [tone(1040.0, 0.035, 0.006)],
       puff: Puff { level: 0.02, fade: 0.002, brightness: 0.5 },
     }
+    :bass(pitch) => string(pitch, [0.15, 0.1, 0.06, 0.03, 0.015], 0.22)
+    :piano(pitch) => string(pitch, [0.055, 0.03, 0.012, 0.008], 0.2)
   }
 }
 
@@ -48,6 +53,18 @@ fn shoe(pitch: F64) -> Recipe {
       tone(5270.0 * pitch, 0.05, 0.018),
     ],
     puff: Puff { level: 0.25, fade: 0.007, brightness: 0.85 },
+  }
+}
+
+// A string's tones are multiples of the lowest, and the higher ones fade sooner.
+fn string(pitch: Pitch, levels: [F64], fade: F64) -> Recipe {
+  hertz = 440.0 * (2.0).pow(F64(pitch - 69) / 12.0)
+  Recipe {
+    tones: List.filled_by(
+      levels.size,
+      at => tone(hertz * F64(at + 1), levels[at], fade / F64(at + 1).sqrt()),
+    ),
+    puff: Puff { level: 0.02, fade: 0.005, brightness: 0.2 },
   }
 }
 

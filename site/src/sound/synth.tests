@@ -15,7 +15,9 @@ fn crossings(samples: [F32]) -> Int {
 }
 
 test "each sound can be heard, doesn't clip, and has died away by its end" {
-  samples = samples_of(each(Sound.toe, Sound.heel, Sound.knock, Sound.clock_tick))
+  samples = samples_of(
+    each(Sound.toe, Sound.heel, Sound.knock, Sound.clock_tick, Sound.bass(41), Sound.piano(77))
+  )
   expect 0.02 < peak(samples) < 0.7
   expect peak(samples[samples.size - 100..]) < 0.002
 }
@@ -24,4 +26,9 @@ test "a tap is far brighter than a knock, and both are far louder than the clock
   (tap, knock) = (samples_of(each(Sound.toe, Sound.heel)), samples_of(:knock))
   expect crossings(tap) > 5 * crossings(knock)
   expect min(peak(tap), peak(knock)) > 5.0 * peak(samples_of(:clock_tick))
+}
+
+test "the A above middle C has 440 waves a second" {
+  // The hammer's noise crosses zero too, so this listens once that has gone.
+  expect 43 <= crossings(samples_of(:piano(69))[sample_rate / 20..]) <= 45
 }
