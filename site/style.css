@@ -42,6 +42,11 @@ body {
   color: var(--text);
 }
 
+/* Whatever is scrolled to has to clear the dock at the foot of the window. */
+html {
+  scroll-padding: 1rem 0 10rem;
+}
+
 button {
   touch-action: manipulation;
 }

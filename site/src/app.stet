@@ -1,5 +1,6 @@
 import icons { Icon }
 import ./board/board { Board }
+import ./commands
 import ./dock { Dock }
 import ./game
 import ./guide/help { Help }
@@ -15,7 +16,7 @@ with Speaker = WebAudio {}
 var shows_help = false
 
 view Page() {
-  <div class="page dark">
+  <div class="page dark" on.keydown={commands.press(event)}>
     <header class="masthead">
       <h1>"The Broom " <em>"Answers Back"</em></h1>
       <WeekNav/>

@@ -15,7 +15,6 @@
     "broom  broom  broom  tricks"
     ".      ribbon .      ."
     / var(--side) minmax(0, 1fr) var(--total) 13rem;
-  scroll-margin: 1rem 0 9rem;
 }
 
 @media (max-width: 720px) {

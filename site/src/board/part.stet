@@ -8,6 +8,7 @@ import ../rules/rhythm { Beat, beats_in_bar }
 import ../rules/sheet { Place }
 import ../sound/playback
 import ../words
+import ./cursor
 
 pub view Part(bar: Size, voice: Voice, clues: Clues, notes: Notes, clash: Clash?) {
   <div class="part {voice.name}">
@@ -44,7 +45,8 @@ view BeatButton(bar: Size, voice: Voice, beat: Beat, mark: Mark, is_clashing: Bo
   live state = "{if @is_printed { "known " } else { "" }}{words.beat_state(voice, mark)}"
 
   <button
-    id="beat-{bar + 1}-{voice.name}-{beat + 1}"
+    id={cursor.id_of(@place)}
+    tabindex={if cursor.place == @place { 0 } else { -1 }}
     class="plain beat"
     class.printed={@is_printed}
     class.settled={game.is_solved}
@@ -56,6 +58,8 @@ view BeatButton(bar: Size, voice: Voice, beat: Beat, mark: Mark, is_clashing: Bo
     data-mark={mark.name}
     data-beat={beat + 1}
     aria-label="Bar {bar + 1}, {voice.name}, beat {beat + 1}: {@state}"
+    on.focus={cursor.move_to(@place)}
+    on.keydown={cursor.press(event)}
     on.click={game.cycle(@place)}
     on.contextmenu.prevent={game.toggle(@place, :no)}
   >

@@ -4,6 +4,7 @@ import ../rules/clash { Clash }
 import ../rules/notes { Mark, Notes }
 import ../rules/sheet { Place }
 import ../rules/trick { Trick }
+import ./cursor
 
 pub view TrickPicker(bar: Size, notes: Notes, clash: Clash?) {
   <div class="tricks" role="group" aria-label="The trick in bar {bar + 1}">
@@ -22,7 +23,8 @@ view TrickButton(bar: Size, trick: Trick, mark: Mark, is_clashing: Bool) {
   live place = Place { bar, cell: :trick(trick) }
 
   <button
-    id="trick-{bar + 1}-{trick.name}"
+    id={cursor.id_of(@place)}
+    tabindex={if cursor.place == @place { 0 } else { -1 }}
     class="plain trick"
     class.clashing={is_clashing}
     class.hinted={game.is_hinted(@place)}
@@ -30,6 +32,8 @@ view TrickButton(bar: Size, trick: Trick, mark: Mark, is_clashing: Bool) {
     data-mark={mark.name}
     aria-label="Bar {bar + 1}, {trick.label}{if mark == :no { ", crossed out" } else { "" }}"
     aria-pressed={mark == :yes}
+    on.focus={cursor.move_to(@place)}
+    on.keydown={cursor.press(event)}
     on.click={game.cycle(@place)}
     on.contextmenu.prevent={game.toggle(@place, :no)}
   >

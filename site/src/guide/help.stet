@@ -1,5 +1,8 @@
 // The rules of the puzzle, in a dialog.
 import widgets/dialog
+import widgets/shortcuts
+import ../board/cursor { marking_keys }
+import ../commands { page_keys }
 import ./trick_cards { TrickCards }
 
 pub view Help(on.close) {
@@ -34,6 +37,12 @@ pub view Help(on.close) {
       "Tricks work the same way: once to name one, and twice to cross it out. "
       "A right click goes straight to a rest or a cross. Those are only notes, so you can leave them out."
     </p>
+    <div class="wide-only">
+      <h3>"Keys"</h3>
+      <p>"The arrow keys move about the grid, and Space is a click."</p>
+      <shortcuts.Sheet commands={marking_keys}/>
+      <shortcuts.Sheet commands={page_keys}/>
+    </div>
     <footer><button class="primary" on.click={on.close()}>"Back to the puzzle"</button></footer>
   </dialog.Dialog>
 }

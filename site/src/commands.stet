@@ -1,0 +1,27 @@
+// The shortcuts that work anywhere on the page.
+import widgets/shortcuts { Command }
+import ./game
+import ./sound/playback
+
+pub type Action = listen | hint | undo | redo | mute
+
+pub const page_keys: List<Command<Action>> = [
+  Command { id: Action.listen, label: "Listen, or stop", keys: "l" },
+  Command { id: Action.hint, label: "Show a hint, then follow it", keys: "h" },
+  Command { id: Action.undo, label: "Undo", keys: "mod+z" },
+  Command { id: Action.redo, label: "Redo", keys: "mod+shift+z" },
+  Command { id: Action.mute, label: "Mute", keys: "m" },
+]
+
+var listener = shortcuts.Listener()
+
+pub fn press(event: KeyEvent) {
+  chosen = @listener.press(event, page_keys) else return
+  match chosen {
+    :listen => playback.toggle(playback.playing else :whole_night)
+    :hint => game.advance_hint()
+    :undo => game.step_back()
+    :redo => game.step_forward()
+    :mute => playback.toggle_mute()
+  }
+}

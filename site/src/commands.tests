@@ -1,0 +1,74 @@
+import test_tabs { css, open_tab }
+import ./player { Ear, beat, row, solve_monday, trick }
+import ./sound/speaker { Speaker }
+
+with test_tabs, Speaker = Ear {}
+
+test "the arrows go through the beats and the tricks, and stop at the edges" {
+  tab = open_tab("/")
+  tab.focus(beat(1, "dancer", 1))
+  for (key, target) in [
+    ("left", beat(1, "dancer", 1)),
+    ("up", beat(1, "dancer", 1)),
+    ("end", beat(1, "dancer", 8)),
+    ("down", beat(1, "broom", 8)),
+    ("down", trick(1, "stretch")),
+    ("left", trick(1, "invert")),
+    ("down", beat(2, "dancer", 5)),
+    ("right", beat(2, "dancer", 6)),
+  ] {
+    tab.press(key)
+    expect tab.is_focused(target)
+  }
+}
+
+test "keys mark the place that has the focus" {
+  tab = open_tab("/")
+  tab.press_in(beat(1, "dancer", 2), "x")
+  tab.press("right")
+  tab.press(".")
+  expect row(tab, 1, "dancer") == "Xx.X????"
+  tab.press("backspace")
+  tab.press_in(beat(1, "dancer", 7), "space")
+  expect row(tab, 1, "dancer") == "Xx?X??x?"
+  tab.press_in("Listen to bar 2", "x")
+  expect row(tab, 1, "dancer") == "Xx?X??x?"
+}
+
+test "the grid always has one stop for Tab, even after a longer night" {
+  tab = open_tab("/?week=1&day=thursday")
+  tab.focus(trick(4, "echo"))
+  expect tab.attribute(css(".board [tabindex='0']"), "id") == "trick-4-echo"
+  tab.click("Monday")
+  expect tab.attribute(css(".board [tabindex='0']"), "id") == "beat-1-dancer-1"
+}
+
+test "the page's shortcuts do what the help says" {
+  tab = open_tab("/")
+  tab.press("h")
+  tab.press("h")
+  expect row(tab, 1, "dancer") == "Xx?X????"
+  tab.press("ctrl+z")
+  expect row(tab, 1, "dancer") == "X??X????"
+  tab.press("ctrl+shift+z")
+  expect row(tab, 1, "dancer") == "Xx?X????"
+  tab.press("m")
+  expect tab.attribute("Mute", "aria-pressed") == "true"
+  tab.press("l")
+  expect tab.is_visible("Stop")
+  tab.press("l")
+  expect tab.is_visible("Listen")
+}
+
+test "a key that has nothing to do leaves nothing to undo" {
+  tab = open_tab("/")
+  tab.press_in(beat(1, "dancer", 2), "backspace")
+  expect tab.is_disabled("Undo")
+}
+
+test "asking for a hint on a solved night does nothing" {
+  tab = open_tab("/")
+  solve_monday(tab)
+  tab.press("h")
+  expect tab.count(css(".hinted")) == 0 and tab.is_visible("Monday, solved")
+}
