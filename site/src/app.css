@@ -72,9 +72,14 @@ aside {
   font: italic 1.1rem / 1.35 var(--font-heading);
 }
 
-/* In one column, the picture comes before the puzzle and the rest of the side comes after it. */
+/*
+ * In one column, the picture sits in the corner of the introduction, which leaves a gap for it. The
+ * rest of the side goes after the puzzle.
+ */
 @media (max-width: 1040px) {
   .page {
+    --picture: min(13rem, 40vw);
+
     grid-template-columns: minmax(0, 1fr);
     max-width: 48rem;
   }
@@ -83,26 +88,68 @@ aside {
     display: contents;
   }
 
+  main,
   .picture {
-    justify-self: center;
-    width: min(100%, 15rem);
+    grid-area: 2 / 1;
   }
 
-  .listening {
+  .picture {
+    width: var(--picture);
+    margin-left: 0.5rem;
+  }
+
+  .introduction {
+    display: flow-root;
+  }
+
+  .introduction::before {
+    content: "";
+    float: left;
+    width: var(--picture);
+    margin: 0 0.9rem 0.4rem 0;
+    aspect-ratio: 400 / 374;
+  }
+
+  .masthead :global(nav) {
     order: 1;
+    width: 100%;
   }
 }
 
 @media (max-width: 720px) {
   .page {
-    padding: 0.75rem 0.35rem;
+    gap: 0.75rem;
+    padding: 0.6rem 0.25rem 1rem;
   }
 
   .masthead {
-    justify-content: center;
+    gap: 0.4rem;
   }
 
   h1 {
-    font-size: 1.6rem;
+    margin-left: 0.5rem;
+    font-size: min(1.6rem, 6.6vw);
+  }
+
+  .introduction {
+    margin-bottom: 0.8rem;
+  }
+
+  .introduction h2 {
+    font-size: 1.25rem;
+    line-height: 1.15;
+  }
+
+  .introduction h2 span {
+    display: block;
+  }
+
+  .introduction .opening {
+    font-size: 1rem;
+  }
+
+  .introduction .advice {
+    clear: left;
+    font-size: 0.87rem;
   }
 }

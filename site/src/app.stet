@@ -20,7 +20,10 @@ view Page() {
     <header class="masthead">
       <h1>"The Broom " <em>"Answers Back"</em></h1>
       <WeekNav/>
-      <button on.click={@shows_help = true}><Icon name={icons.book_open}/>"How to play"</button>
+      <button aria-label="How to play" on.click={@shows_help = true}>
+        <Icon name={icons.circle_question_mark}/>
+        <span class="wide-only">"How to play"</span>
+      </button>
     </header>
     <aside>
       <div class="picture"><Scene/></div>
@@ -42,6 +45,6 @@ view Introduction() {
   <header class="introduction">
     <h2><span>"{game.night.day.label}: "</span>{@chapter.title}</h2>
     <p class="opening">{@chapter.opening}</p>
-    <p>{@chapter.advice}</p>
+    <p class="advice">{@chapter.advice}</p>
   </header>
 }

@@ -10,7 +10,7 @@ test "the first night shows its known hits, totals and sparks" {
   expect tab.texts(css("#bar-1 .total")) == ["4 taps"]
   expect tab.texts(css("#bar-2 .total")) == ["5 taps", "5 knocks"]
   expect tab.name_of(css("#bar-2 .floor")) == "Sparks on beats: 1, 4, 5, 8"
-  expect tab.attribute(css("#bar-1 .spark"), "transform") == "translate(150 42)"
+  expect tab.attribute(css("#bar-1 .spark"), "transform") == "translate(150 42) scale(0.8)"
 }
 
 test "clicks make a beat a hit, a rest and then blank again, and its twin follows" {

@@ -3,13 +3,14 @@
   z-index: 2;
   bottom: 0.75rem;
   display: grid;
+  grid-template-columns: minmax(0, 1fr);
   gap: 0.5rem;
   margin-top: 1.25rem;
   padding: 0.7rem 0.9rem;
   border: 1px solid var(--line);
   border-radius: 14px;
   background: var(--panel);
-  box-shadow: 0 0 24px 12px var(--night);
+  box-shadow: 0 1rem 0 0 var(--night), 0 0 16px 4px var(--night);
 }
 
 /* There's room for two lines, so that the buttons stay still as the message changes. */
@@ -34,6 +35,7 @@
 
 .buttons {
   display: flex;
+  flex-wrap: wrap;
   gap: 0.4rem;
 }
 
@@ -66,4 +68,27 @@
 
 .message > :not(p) {
   flex: none;
+}
+
+@media (max-width: 720px) {
+  .dock {
+    bottom: 0.25rem;
+    gap: 0.3rem;
+    margin-top: 0.6rem;
+    box-shadow: 0 0.5rem 0 0 var(--night), 0 0 8px 2px var(--night);
+    padding: 0.5rem 0.6rem;
+  }
+
+  .message {
+    font-size: 0.87rem;
+  }
+
+  .ending {
+    font-size: 0.95rem;
+  }
+
+  .edits button {
+    width: 2.2rem;
+    padding: 0;
+  }
 }

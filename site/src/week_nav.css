@@ -65,3 +65,21 @@ a:hover {
   --pane: var(--dancer);
   box-shadow: 0 0 12px color-mix(in srgb, var(--dancer) 60%, transparent);
 }
+
+@media (max-width: 720px) {
+  nav {
+    gap: 0;
+  }
+
+  .weeks {
+    font-size: 0.8rem;
+  }
+
+  .step {
+    width: 1.5rem;
+  }
+
+  .night {
+    width: min(2.9rem, 9.6vw);
+  }
+}

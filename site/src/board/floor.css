@@ -69,6 +69,7 @@
 .ribbon {
   grid-area: ribbon;
   width: 100%;
-  height: var(--ribbon);
+  height: calc(var(--ribbon) + 2px);
+  margin: -1px 0;
   fill: color-mix(in srgb, var(--borrowed) 42%, var(--night));
 }

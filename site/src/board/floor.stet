@@ -50,7 +50,7 @@ pub view Thread(trick: Trick, beat: Beat, notes: Notes) {
 view Spark(beat: Beat) {
   <path
     class="spark"
-    transform="translate({middle_of(beat)} 42)"
+    transform="translate({middle_of(beat)} 42) scale(0.8)"
     d="M0-37L7-15L22-22L15-7L35 0L15 7L22 22L7 15L0 37L-7 15L-22 22L-15 7L-35 0L-15-7L-22-22L-7-15z"
   />
 }

@@ -183,6 +183,10 @@
 }
 
 @media (max-width: 720px) {
+  .beat {
+    aspect-ratio: 1 / 1.12;
+  }
+
   .beat::before {
     top: 3px;
     left: 5px;

@@ -23,7 +23,7 @@ pub view ListenButton() {
 pub view EncoreButton() {
   <button on.click={playback.toggle(:finale)}>
     <Icon name={icons.music}/>
-    if playback.playing == :finale { "Stop the band" } else { "Encore" }
+    if playback.playing == :finale { "Enough" } else { "Encore" }
   </button>
 }
 

@@ -35,7 +35,7 @@ test "coming back to a solved night is quiet until an encore is asked for" {
   tab.click("Encore")
   wait(2s)
   expect heard()[before..].any(it => it is :piano(_))
-  tab.click("Stop the band")
+  tab.click("Enough")
   expect listen(tab, "Listen to bar 1") == "tt.t..t." + ".kk.k..k"
 }
 

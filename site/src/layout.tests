@@ -1,0 +1,39 @@
+import test_tabs { BrowserTab, css, open_tab, wait }
+import ./player { Ear, beat, solve_monday }
+import ./sound/speaker { Speaker }
+
+with test_tabs, Speaker = Ear {}
+
+fn fits(tab: BrowserTab) -> Bool { not tab.overflows_horizontally(css("html, .dock, .trick")) }
+
+test "nothing spills out of a phone, a tablet or a laptop" {
+  set_time_limit(120s)
+  tab = open_tab("/?week=12&day=sunday")
+  tab.resize(each(360, 740, 1050), 740)
+  tab.click("Hint")
+  expect fits(tab)
+  tab.visit("/?week=1&day=monday")
+  solve_monday(tab)
+  expect fits(tab)
+}
+
+test "each spark stands between the two beats that it marks" {
+  tab = open_tab("/")
+  tab.resize(each(360, 1280), 800)
+  spark = tab.bounding_box(css("#bar-1 .spark"))
+  for voice in ["dancer", "broom"] {
+    cell = tab.bounding_box(beat(1, voice, 2))
+    expect (spark.x + spark.width / 2.0 - cell.x - cell.width / 2.0).abs() < 1.0
+  }
+}
+
+test "a hint scrolls its bar clear of the dock" {
+  tab = open_tab("/?week=1&day=sunday")
+  tab.resize(360, 740)
+  tab.click(beat(6, "dancer", 7))
+  tab.focus("Sunday")
+  tab.press("h")
+  wait(1s)
+  hinted = tab.bounding_box(css(".hinted"))
+  expect 0.0 < hinted.y < tab.bounding_box(css(".dock")).y - hinted.height
+}
