@@ -1,7 +1,8 @@
 import test_tabs { BrowserTab, css, open_tab, role }
-import ../player { beat, trick }
+import ../player { Ear, beat, trick }
+import ../sound/speaker { Speaker }
 
-with test_tabs
+with test_tabs, Speaker = Ear {}
 
 // Each thread as the dancer's beat that it starts from, or a dot if it's a stub.
 fn thread_sources(tab: BrowserTab) -> Text {
@@ -63,4 +64,17 @@ test "a trick that doesn't fit breaks a thread" {
   expect tab.texts(role(:status)) == ["1 of 2 tricks named. Nothing clashes so far."]
   tab.right_click(beat(1, "dancer", 7))
   expect tab.has_text(role(:status), "in an echo, the broom's beat 8 copies the dancer's beat 7")
+}
+
+test "pointing at a beat lights up its twin, and the other end of its thread" {
+  tab = open_tab("/")
+  tab.hover(beat(1, "broom", 6))
+  expect tab.attribute(css(".tied"), "id") == "beat-2-dancer-2"
+  tab.click(trick(1, "reverse"))
+  expect tab.count(css(".tied")) == 0
+  tab.hover(beat(1, "broom", 6))
+  expect tab.count(css(".tied")) == 2 and tab.count(css("#beat-1-dancer-3.tied")) == 1
+  tab.click(trick(1, "echo"))
+  tab.focus(beat(1, "dancer", 2))
+  expect tab.attribute(css(".tied"), "id") == "beat-1-broom-3"
 }

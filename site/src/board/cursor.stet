@@ -25,7 +25,20 @@ var listener = shortcuts.Listener()
 // The last place may have been on a night with more bars.
 pub live place = if @last_focused.bar < game.sheet.notes.size { @last_focused } else { first_place }
 
-pub fn move_to(focused: Place) { @last_focused = focused }
+// The place that the pointer or the focus has just come to.
+var pointed_at: Place? = none
+
+pub fn move_to(focused: Place) {
+  @last_focused = focused
+  @pointed_at = focused
+}
+
+pub fn point_at(target: Place?) { @pointed_at = target }
+
+// Threads cross and ribbons bend, so the page lights up whatever is at their other ends.
+pub fn is_tied_to_pointer(target: Place) -> Bool {
+  @pointed_at is some(other) and game.sheet.are_tied(target, other)
+}
 
 pub fn id_of(target: Place) -> HtmlName {
   match target.cell {

@@ -124,6 +124,11 @@
   box-shadow: none;
 }
 
+.tied .tile {
+  outline: 2px dotted var(--text);
+  outline-offset: -2px;
+}
+
 .beat.playing .tile {
   filter: brightness(1.55);
   outline: 2px solid var(--text);

@@ -54,11 +54,15 @@ view BeatButton(bar: Size, voice: Voice, beat: Beat, mark: Mark, is_clashing: Bo
     class.clashing={is_clashing}
     class.hinted={game.is_hinted(@place)}
     class.supposed={mark != game.sheet.mark(@place)}
+    class.tied={cursor.is_tied_to_pointer(@place)}
     class.playing={@is_playing}
     data-mark={mark.name}
     data-beat={beat + 1}
     aria-label="Bar {bar + 1}, {voice.name}, beat {beat + 1}: {@state}"
     on.focus={cursor.move_to(@place)}
+    on.blur={cursor.point_at(none)}
+    on.pointerenter={cursor.point_at(@place)}
+    on.pointerleave={cursor.point_at(none)}
     on.keydown={cursor.press(event)}
     on.click={game.cycle(@place)}
     on.contextmenu.prevent={game.toggle(@place, :no)}

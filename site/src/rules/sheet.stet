@@ -72,6 +72,17 @@ pub fn Sheet.twin(self, place: Place) -> Place? {
   }
 }
 
+// Whether two beats are a borrowed pair, or are the ends of a thread of the trick that's named.
+pub fn Sheet.are_tied(self, one: Place, other: Place) -> Bool {
+  if one.bar != other.bar { return @twin(one) == other }
+  trick = @notes[one.bar].named else return false
+  match (one.cell, other.cell) {
+    (:beat(:dancer, tap), :beat(:broom, knock)) | (:beat(:broom, knock), :beat(:dancer, tap)) =>
+      trick.source(knock) == tap
+    else => false
+  }
+}
+
 // Whether the place came filled in, and so can't be changed.
 pub fn Sheet.is_printed(self, place: Place) -> Bool {
   @is_known_hit(place) or (@twin(place) is some(twin) and @is_known_hit(twin))
