@@ -66,3 +66,11 @@ test "the right hits with a wrong trick don't" {
   tab.click(trick(2, "reverse"))
   expect tab.has_text(role(:status), "Solved!")
 }
+
+// This one has the real speaker, as do the others in this file.
+test "random clicks and keys break nothing" {
+  set_time_limit(240s)
+  tab = open_tab(each("/", "/?week=2&day=friday"))
+  tab.run_random_steps(80)
+  expect tab.count(css(".bar")) >= 2
+}
