@@ -47,6 +47,8 @@ pub fn solve_monday(tab: BrowserTab) {
 pub data Ear {}
 
 pub Ear is Speaker {
+  fn prepare(self, _sound: Sound) {}
+
   fn play(self, _sound: Sound, _delay: Duration) {}
 }
 

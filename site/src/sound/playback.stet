@@ -73,8 +73,9 @@ pub action play(selection: Selection) {
 
   @playing = selection
   @playhead = none
-  if selection == :finale { await sleep(500ms) }
-  await perform(cues_in(selection))
+  cues = cues_in(selection)
+  await warm_up(cues)
+  await perform(cues)
   @playing = none
   @playhead = none
 }
@@ -86,6 +87,16 @@ fn cues_in(selection: Selection) -> List<Cue> {
     :example(_) => cues_for([0], @style)
     :finale => finale_cues(game.sheet.notes.size)
   }
+}
+
+// The waits let the page draw between one sound and the next, and let the browser's audio start.
+fn warm_up(cues: [Cue]) {
+  for sound in Set.of(cues.flat_map(cue => cue.backing)) {
+    Speaker.prepare(sound)
+    await sleep(10ms)
+  }
+
+  await sleep(130ms)
 }
 
 // The marks are read afresh on each beat, so a change is heard even while it's playing.

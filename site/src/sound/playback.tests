@@ -4,6 +4,9 @@ import ./speaker { Speaker }
 
 with test_tabs, Speaker = Ear {}
 
+// How long it is from a press to the first beat.
+const count_in = 200ms
+
 test "the dancer's bar and then the reply are heard as they're marked, and no more" {
   tab = open_tab("/")
   expect listen(tab, "Listen to bar 1") == "t..t...." + "..k....k"
@@ -30,7 +33,7 @@ test "marking a hit sounds it, and marking a rest doesn't" {
 test "the playhead keeps time, and goes when it's over" {
   tab = open_tab("/")
   tab.click("Listen to bar 2")
-  wait(60ms + 220ms * 2 + 100ms)
+  wait(count_in + 220ms * 2 + 100ms)
   expect tab.attribute(css(".beat.playing"), "id") == "beat-2-dancer-3"
   wait(220ms * 8)
   expect tab.attribute(css(".beat.playing"), "id") == "beat-2-broom-3"
@@ -42,7 +45,7 @@ test "Slow leaves longer between the beats" {
   tab = open_tab("/")
   tab.click("Slow")
   tab.click("Listen")
-  wait(60ms + 380ms * 4 + 100ms)
+  wait(count_in + 380ms * 4 + 100ms)
   expect tab.attribute(css(".beat.playing"), "id") == "beat-1-dancer-5"
 }
 

@@ -3,12 +3,18 @@ import browser
 import ./synth { Sound, sample_rate, samples_of }
 
 pub port Speaker {
+  // Working a sound out takes a moment, so this does it before it's needed.
+  prepare(sound: Sound)
   play(sound: Sound, delay: Duration)
 }
 
 pub data WebAudio {}
 
 pub WebAudio is Speaker {
+  fn prepare(self, sound: Sound) {
+    if open_mixer() is not none { _ = buffer_for(sound) }
+  }
+
   fn play(self, sound: Sound, delay: Duration) { play_through_browser(sound, delay) }
 }
 
@@ -22,14 +28,18 @@ var buffers = Map<Sound, AudioBuffer>()
 var clock_gap = 0.0
 
 fn play_through_browser(sound: Sound, delay: Duration) {
-  if @mixer is none and window.supports("AudioContext") { @mixer = new_mixer() }
-  output = @mixer else return
-  if output.context.state != :running { wake(output.context) }
-
+  output = open_mixer() else return
   start = audio_time(output.context, delay)
   source = AudioBufferSourceNode(output.context, buffer: buffer_for(sound))
   source.connect(output.input)
   source.start(start)
+}
+
+fn open_mixer() -> Mixer? {
+  if @mixer is none and window.supports("AudioContext") { @mixer = new_mixer() }
+  output = try @mixer
+  if output.context.state != :running { wake(output.context) }
+  output
 }
 
 // The compressor keeps sounds that land together from clipping.
