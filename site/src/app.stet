@@ -1,4 +1,5 @@
 import icons { Icon }
+import site
 import ./board/board { Board }
 import ./commands
 import ./dock { Dock }
@@ -10,6 +11,8 @@ import ./week_nav { WeekNav }
 import ./scene/scene { Scene }
 import ./sound/controls { ListeningOptions }
 import ./sound/speaker { Speaker, WebAudio }
+
+const config = site.Config { base: "./" }
 
 with Speaker = WebAudio {}
 
