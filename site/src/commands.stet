@@ -17,6 +17,9 @@ var listener = shortcuts.Listener()
 
 pub fn press(event: KeyEvent) {
   chosen = @listener.press(event, page_keys) else return
+
+  // A key that's held down would otherwise run through every hint, and solve the puzzle.
+  if event.repeat and chosen is not (:undo | :redo) { return }
   match chosen {
     :listen => playback.toggle(playback.playing else :whole_night)
     :hint => game.advance_hint()

@@ -72,3 +72,15 @@ test "asking for a hint on a solved night does nothing" {
   tab.press("h")
   expect tab.count(css(".hinted")) == 0 and tab.is_visible("Monday, solved")
 }
+
+test "a key that's held down acts once" {
+  tab = open_tab("/")
+  tab.focus(beat(1, "dancer", 7))
+  for key in ["x", "h"] {
+    tab.key_down(key)
+    for _ in 0..3 { tab.key_repeat(key) }
+    tab.key_up(key)
+  }
+
+  expect row(tab, 1, "dancer") == "X??X??x?" and tab.is_visible("Fill it in")
+}

@@ -75,6 +75,8 @@ view Message() {
     <p class="clash">"In bar {bar + 1}, {words.complaint(clash)}."</p>
   } else if game.is_untouched {
     <p>"Click a beat once for a hit, and twice for a rest."</p>
+  } else if game.sheet.count_named() == game.sheet.notes.size {
+    <p>"Every trick is named, but it isn't solved yet. Follow the threads to the blank beats."</p>
   } else {
     <p>
       "{game.sheet.count_named()} of {game.sheet.notes.size} tricks named. Nothing clashes so far."

@@ -37,3 +37,12 @@ test "a hint scrolls its bar clear of the dock" {
   hinted = tab.bounding_box(css(".hinted"))
   expect 0.0 < hinted.y < tab.bounding_box(css(".dock")).y - hinted.height
 }
+
+test "the next night begins at the top of the page" {
+  tab = open_tab("/")
+  tab.resize(360, 560)
+  solve_monday(tab)
+  tab.click("On to Tuesday")
+  wait(1s)
+  expect tab.bounding_box(css("main h2")).y > 0.0
+}

@@ -78,3 +78,10 @@ test "pointing at a beat lights up its twin, and the other end of its thread" {
   tab.focus(beat(1, "dancer", 2))
   expect tab.attribute(css(".tied"), "id") == "beat-1-broom-3"
 }
+
+test "with every trick named, the page says that there's more to do" {
+  tab = open_tab("/")
+  tab.click(trick(1, "echo"))
+  tab.click(trick(2, "reverse"))
+  expect tab.has_text(role(:status), "Every trick is named, but it isn't solved yet.")
+}

@@ -49,7 +49,7 @@ pub fn id_of(target: Place) -> HtmlName {
 
 pub fn press(event: KeyEvent) {
   if @listener.press(event, marking_keys) is some(mark) {
-    game.toggle(@place, mark)
+    if not event.repeat { game.toggle(@place, mark) }
   } else if not (event.alt or event.ctrl or event.meta) and destination(event.key) is some(next) {
     event.prevent_default()
     Window.focus(id_of(next))
