@@ -85,3 +85,20 @@ test "with every trick named, the page says that there's more to do" {
   tab.click(trick(2, "reverse"))
   expect tab.has_text(role(:status), "Every trick is named, but it isn't solved yet.")
 }
+
+test "a thread is lit where it leads to a knock" {
+  tab = open_tab("/")
+  tab.click(trick(1, "echo"))
+  expect tab.count(css(".thread.taut")) == 2
+  expect tab.count(css(".thread.taut:is([d$=' 250 87'], [d$=' 750 87'])")) == 2
+}
+
+test "a screen reader is told of each ribbon, rug and bare floor" {
+  tab = open_tab("/?week=1&day=friday")
+  expect tab.name_of(css("#bar-1 .ribbon"))
+    == "The next bar opens with the first half of this reply"
+  expect tab.name_of(css("#bar-3 .ribbon"))
+    == "The next bar opens with the second half of this reply"
+  expect tab.name_of(css("#bar-1 .floor")) == "No sparks"
+  expect tab.name_of(css("#bar-4 .floor")) == "A rug hides the sparks"
+}

@@ -1,4 +1,4 @@
-import test_tabs { css, open_tab, wait }
+import test_tabs { becomes_true, css, open_tab, wait }
 import ../player { Ear, beat, heard, listen, solve_monday }
 import ./speaker { Speaker }
 
@@ -47,4 +47,14 @@ test "taking back the last mark sends the band home" {
   before = heard().size
   wait(2s)
   expect heard().size == before and tab.is_visible("Hint")
+}
+
+test "the band swings, with a long beat and then a short one" {
+  tab = open_tab("/")
+  solve_monday(tab)
+  expect becomes_true(2s, () => tab.count(css("#beat-1-dancer-1.playing")) == 1)
+  wait(250ms)
+  expect tab.attribute(css(".beat.playing"), "id") == "beat-1-dancer-2"
+  wait(145ms)
+  expect tab.attribute(css(".beat.playing"), "id") == "beat-1-dancer-3"
 }
