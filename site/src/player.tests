@@ -37,7 +37,7 @@ pub fn fill_bar(tab: BrowserTab, bar: Int, taps: Str, knocks: Str, trick_name: S
   tab.click(trick(bar, trick_name))
 }
 
-// The first Monday's answer, which was worked out by hand from its clues.
+// Enters the answer to the first Monday, which stranger.tests finds for itself.
 pub fn solve_monday(tab: BrowserTab) {
   fill_bar(tab, 1, "xx.x..x.", ".xx.x..x", "echo")
   fill_bar(tab, 2, "x..xxx.x", "x.xxx..x", "reverse")
