@@ -1,3 +1,4 @@
+import crc { crc32 }
 import ./notation { text_of }
 
 fn describe(puzzle: Puzzle) -> List<Text> {
@@ -14,7 +15,7 @@ fn describe_part(clues: PartClues) -> Text {
 }
 
 // Saved marks and shared links rely on this, so a change to the setter has to be a deliberate one.
-test "a night's puzzle is always the same" {
+test "the first Sunday's puzzle is always the same" {
   expect describe(puzzle_for(Night { week: 1, day: :sunday })) == [
     ".xx....x stretch: .......x 3, ........ ?, sparks ..x....., lends second",
     "x....xx. invert: ........ 3, ....x..x ?, sparks ........, lends first",
@@ -25,17 +26,58 @@ test "a night's puzzle is always the same" {
   ]
 }
 
-test "each night has its day's shape, and some clues of every kind" {
+// A checksum of every clue and answer that a day has in the first year, and in two far weeks.
+fn fingerprint(day: Day) -> Text {
+  weeks: List<Int> = List.filled_by(52, at => at + 1) + [520, Int.max_value()]
+  lines = weeks.flat_map(week => describe(puzzle_for(Night { week, day })))
+  crc32(0, lines.join("\n")).hex(8)
+}
+
+table published_fingerprint(day: Day) -> Str {
+  :monday    => "231b2940"
+  :tuesday   => "2b0009d5"
+  :wednesday => "272f1def"
+  :thursday  => "bbf9cded"
+  :friday    => "0ba3f576"
+  :saturday  => "5aaef474"
+  :sunday    => "544c5759"
+}
+
+// If this fails, people's saved marks would land on other puzzles. Don't just paste the new sums.
+test "every day's puzzles are the ones that were published" {
+  set_time_limit(240s)
+  day = each(Day.all)
+  expect fingerprint(day) == published_fingerprint(day)
+}
+
+// `hits` and `totals` are the fewest that are shown.
+data Shape { bars: Int, rugs: Int, hits: Int, totals: Int, needs: Effort }
+
+// This is README.md's table of the week. It's written out, so that it checks the setter's own.
+table promised_shape(day: Day) -> Shape {
+  :monday    => Shape { bars: 2, rugs: 0, hits: 5, totals: 3, needs: :glance }
+  :tuesday   => Shape { bars: 3, rugs: 0, hits: 4, totals: 3, needs: :glance }
+  :wednesday => Shape { bars: 3, rugs: 0, hits: 3, totals: 3, needs: :try_tricks }
+  :thursday  => Shape { bars: 4, rugs: 0, hits: 3, totals: 3, needs: :try_tricks }
+  :friday    => Shape { bars: 4, rugs: 1, hits: 3, totals: 4, needs: :try_tricks }
+  :saturday  => Shape { bars: 5, rugs: 1, hits: 3, totals: 4, needs: :try_beats }
+  :sunday    => Shape { bars: 6, rugs: 2, hits: 3, totals: 5, needs: :try_beats }
+}
+
+test "each night has its day's size and difficulty, and some clues of every kind" {
   set_time_limit(120s)
   night = Night { week: each(1, 2, 3, 52, Int.max_value()), day: each(Day.all) }
-  (day, clues) = (night.day, puzzle_for(night).clues)
-  expect clues.size == day.bars
-  expect clues.count(it => it.sparks is none) == day.rugs
-  expect day.lends_either or clues.all(it => it.lends == :second)
-  expect count_hits(clues) >= day.hits and count_totals(clues) >= day.totals
+  (shape, clues) = (promised_shape(night.day), puzzle_for(night).clues)
+  parts = clues.flat_map(it => [it.dancer, it.broom])
+  expect clues.size == shape.bars
+  expect clues.count(it => it.sparks is none) == shape.rugs
+  expect night.day is not (:monday | :tuesday | :wednesday) or clues.all(it => it.lends == :second)
+  expect parts.sum(it => it.known_hits.total()) >= shape.hits
+  expect parts.count(it => it.total is not none) >= shape.totals
   expect clues.any(it => it.sparks is some(sparks) and sparks != Rhythm {})
-  expect can_solve(clues, day.effort)
-  expect can_solve(clues, :glance) == (day is :monday | :tuesday)
+  for effort in Effort.all {
+    expect can_solve(clues, effort) == (Int(effort) >= Int(shape.needs))
+  }
 }
 
 test "a new week brings a new puzzle" {
