@@ -14,6 +14,11 @@ pub data Exchange { taps: Rhythm, trick: Trick }
 pub fn Exchange.knocks(self) -> Rhythm { @trick.reply_to(@taps) }
 
 pub fn Exchange.part(self, voice: Voice) -> Rhythm {
+  claim result == match voice {
+    :dancer => @taps
+    :broom => @trick.reply_to(@taps)
+  }
+
   if voice == :dancer { @taps } else { @knocks() }
 }
 

@@ -28,7 +28,26 @@ pub fn Clues.about(self, voice: Voice) -> edit PartClues {
   if voice == :dancer { @dancer } else { @broom }
 }
 
+// Other claims find a voice's clues by `about`, which can't have a claim of its own.
+pub proof fn each_voice_has_its_own_clues(clues: Clues) {
+  claim clues.about(:dancer) == clues.dancer and clues.about(:broom) == clues.broom
+}
+
+// Unless a rug hides them, there's a spark wherever both strike, and nowhere else.
+pub spec fn Clues.show_every_spark(self, exchange: Exchange) -> Bool {
+  sparks = @sparks else return true
+  reply = exchange.trick.reply_to(exchange.taps)
+  every beat: Beat {
+    sparks.has(beat) == (exchange.taps.has(beat) and reply.has(beat))
+  }
+}
+
 pub fn Clues.allow(self, exchange: Exchange) -> Bool {
+  claim result
+    == (@dancer.allow(exchange.taps)
+      and @broom.allow(exchange.trick.reply_to(exchange.taps))
+      and @show_every_spark(exchange))
+
   @dancer.allow(exchange.taps)
     and @broom.allow(exchange.knocks())
     and (@sparks else exchange.sparks()) == exchange.sparks()

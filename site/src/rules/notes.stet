@@ -23,7 +23,11 @@ pub table Mark.opposite(self) -> Mark {
   :no    => :yes
 }
 
-pub fn Mark.allows(self, is_so: Bool) -> Bool { self == :blank or self == Mark.of(is_so) }
+pub fn Mark.allows(self, is_so: Bool) -> Bool {
+  claim result == (self != if is_so { Mark.no } else { Mark.yes })
+
+  self == :blank or self == Mark.of(is_so)
+}
 
 // Anything in an exchange that can be marked.
 pub type Cell = beat(voice: Voice, beat: Beat) | trick(trick: Trick)
@@ -34,6 +38,12 @@ pub const all_cells: List<Cell> =
 fn beats_of(voice: Voice) -> List<Cell> { List.filled_by(beats_in_bar, at => Cell.beat(voice, at)) }
 
 pub fn Cell.is_true_of(self, exchange: Exchange) -> Bool {
+  claim result == match self {
+    :beat(:dancer, beat) => exchange.taps.has(beat)
+    :beat(:broom, beat) => exchange.trick.reply_to(exchange.taps).has(beat)
+    :trick(trick) => trick == exchange.trick
+  }
+
   match self {
     :beat(voice, beat) => exchange.part(voice).has(beat)
     :trick(trick) => exchange.trick == trick

@@ -7,6 +7,7 @@ import ./trick { Trick, tells_tricks_apart }
 
 pub type Puzzle { pub readonly clues: List<Clues>, pub readonly answer: List<Exchange> }
   claim is_answer(@clues, @answer)
+  claim every bar in 0..@clues.size { @clues[bar].show_every_spark(@answer[bar]) }
   // No other rhythms or tricks fit the clues, so a player who fits them is never called wrong.
   claim every other: List<Exchange> {
     if is_answer(@clues, other) { other == @answer }

@@ -11,6 +11,11 @@ import ./rhythm { Beat, Rhythm, beats_in_bar }
 
 // The same night always gets the same puzzle.
 pub fn puzzle_for(night: Night) -> Puzzle {
+  claim result.clues.size == night.day.bars
+
+  // Nobody has to guess.
+  claim can_solve(result.clues, night.day.effort)
+
   var rng = random.stream(night.week, Int(night.day))
   loop {
     if attempt(night.day, edit rng) is some(puzzle) { return puzzle }
