@@ -40,9 +40,43 @@ spec fn can_be_finished(clues: Clues, notes: Notes) -> Bool {
   any exchange: Exchange { clues.allow(exchange) and notes.agree_with(exchange) }
 }
 
+// Whether what the page says of this clash is so.
+pub spec fn Clash.is_real(self, clues: Clues, notes: Notes) -> Bool {
+  match self {
+    :rest_on_spark(beat) => clues.sparks is some(sparks)
+      and sparks.has(beat)
+      and (notes.mark(:beat(:dancer, beat)) == :no or notes.mark(:beat(:broom, beat)) == :no)
+    :together_without_spark(beat) => clues.sparks is some(sparks)
+      and not sparks.has(beat)
+      and notes.mark(:beat(:dancer, beat)) == :yes
+      and notes.mark(:beat(:broom, beat)) == :yes
+    :too_many_hits(voice, total) =>
+      clues.about(voice).total == total and notes.line(voice).hits.total() > total
+    :too_few_hits(voice, total) =>
+      clues.about(voice).total == total and notes.line(voice).rests.total() + total > 8
+    :broken_thread(trick, beat) => notes.named == trick and breaks_thread(notes, trick, beat)
+    :wrong_totals(trick, taps, knocks) => notes.named == trick
+      and clues.dancer.total == taps
+      and clues.broom.total == knocks
+      and not trick.suits_totals(taps, knocks)
+    :no_trick_left => every trick: Trick { notes.mark(:trick(trick)) == :no }
+  }
+}
+
+spec fn breaks_thread(notes: Notes, trick: Trick, beat: Beat) -> Bool {
+  knock = notes.mark(:beat(:broom, beat))
+  from = trick.source(beat) else return knock == :yes
+  tap = notes.mark(:beat(:dancer, from))
+  tap != :blank and knock != :blank and if trick == :invert { tap == knock } else { tap != knock }
+}
+
 pub fn first_clash(clues: Clues, notes: Notes) -> Clash? {
   // There are no false alarms: notes that could still become a fitting exchange have no clash.
   claim if can_be_finished(clues, notes) { result is none }
+  claim if result is some(clash) { clash.is_real(clues, notes) }
+  claim if result is none {
+    every clash: Clash { not clash.is_real(clues, notes) }
+  }
 
   if spark_clash(clues, notes) is some(clash) { return clash }
   if trick_total_clash(clues, notes) is some(clash) { return clash }
@@ -52,8 +86,62 @@ pub fn first_clash(clues: Clues, notes: Notes) -> Clash? {
   if Trick.all.all(trick => notes.mark(:trick(trick)) == :no) { :no_trick_left } else { none }
 }
 
+// A bar that's filled in and has no clash really does fit, so no kind of clash has been left out.
+pub proof fn no_clash_is_left_out(clues: Clues, notes: Notes, trick: Trick) {
+  require notes.named == trick
+  require every voice: Voice {
+    every beat: Beat { notes.line(voice).mark(beat) != :blank }
+  }
+
+  require notes.keep_known_hits(clues)
+  require first_clash(clues, notes) is none
+
+  exchange = Exchange { taps: notes.line(:dancer).hits, trick }
+  claim notes.line(:broom).hits == trick.reply_to(exchange.taps)
+  claim clues.allow(exchange)
+
+  (taps, knocks) = (notes.line(:dancer).hits, notes.line(:broom).hits)
+  prove every beat: Beat { knocks.has(beat) == exchange.knocks().has(beat) } by {
+    prove not Clash.broken_thread(trick, beat).is_real(clues, notes)
+  }
+
+  same_beats_are_equal(knocks, exchange.knocks())
+  prove every voice: Voice { clues.about(voice).allow(notes.line(voice).hits) } by {
+    full_line_adds_up(notes.line(voice))
+    if clues.about(voice).total is some(total) {
+      prove not Clash.too_many_hits(voice, total).is_real(clues, notes)
+      prove not Clash.too_few_hits(voice, total).is_real(clues, notes)
+    }
+  }
+
+  prove clues.dancer.allow(taps) and clues.broom.allow(knocks)
+  prove every beat: Beat {
+    if clues.sparks is some(sparks) { sparks.has(beat) == (taps.has(beat) and knocks.has(beat)) }
+  } by {
+    prove not Clash.rest_on_spark(beat).is_real(clues, notes)
+    prove not Clash.together_without_spark(beat).is_real(clues, notes)
+  }
+}
+
+proof fn same_beats_are_equal(one: Rhythm, other: Rhythm) {
+  require every beat: Beat { one.has(beat) == other.has(beat) }
+  claim one == other
+}
+
+proof fn full_line_adds_up(line: Line) {
+  require every beat: Beat { line.mark(beat) != :blank }
+  claim line.hits.total() + line.rests.total() == beats_in_bar
+}
+
 fn spark_clash(clues: Clues, notes: Notes) -> Clash? {
   claim if can_be_finished(clues, notes) { result is none }
+  claim if result is some(clash) { clash.is_real(clues, notes) }
+  claim if result is none {
+    every beat: Beat {
+      not Clash.rest_on_spark(beat).is_real(clues, notes)
+        and not Clash.together_without_spark(beat).is_real(clues, notes)
+    }
+  }
 
   for beat in 0..beats_in_bar {
     if spark_clash_on(clues, notes, beat) is some(clash) { return clash }
@@ -100,6 +188,8 @@ pub fn is_thread_broken(notes: Notes, trick: Trick, beat: Beat) -> Bool {
   claim every exchange: Exchange {
     if exchange.trick == trick and notes.agree_with(exchange) { not result }
   }
+
+  claim result == breaks_thread(notes, trick, beat)
 
   knock = notes.line(:broom).mark(beat)
   from = trick.source(beat) else return knock == :yes

@@ -1,5 +1,6 @@
 // What has been written down about one exchange, by the player or by the reasoner.
 import ./argument { Exchange, Voice }
+import ./clues { Clues }
 import ./rhythm { Beat, Rhythm, beats_in_bar }
 import ./trick { Trick }
 
@@ -115,6 +116,14 @@ pub spec fn Notes.agree_with(self, exchange: Exchange) -> Bool {
   (every beat: Beat { @line(:dancer).mark(beat).allows(exchange.taps.has(beat)) })
     and (every beat: Beat { @line(:broom).mark(beat).allows(exchange.knocks().has(beat)) })
     and (every trick: Trick { @mark(:trick(trick)).allows(exchange.trick == trick) })
+}
+
+pub spec fn Notes.keep_known_hits(self, clues: Clues) -> Bool {
+  every voice: Voice {
+    every beat: Beat {
+      if clues.about(voice).known_hits.has(beat) { @line(voice).mark(beat) == :yes }
+    }
+  }
 }
 
 // Whether the hits and the trick are just those of the exchange. Nobody has to mark the rests.

@@ -14,19 +14,11 @@ pub type Sheet { pub readonly clues: List<Clues>, pub readonly notes: List<Notes
     is_joined(@notes[bar - 1], @clues[bar - 1].lends, @notes[bar])
   }
   // A known hit is never rubbed out.
-  claim every bar in 0..@clues.size { keeps_known_hits(@notes[bar], @clues[bar]) }
+  claim every bar in 0..@clues.size { @notes[bar].keep_known_hits(@clues[bar]) }
 
 spec fn is_joined(before: Notes, half: Half, after: Notes) -> Bool {
   every beat in 0..beats_in_half {
     after.line(:dancer).mark(beat) == before.line(:broom).mark(half.start() + beat)
-  }
-}
-
-spec fn keeps_known_hits(notes: Notes, clues: Clues) -> Bool {
-  every voice: Voice {
-    every beat: Beat {
-      if clues.about(voice).known_hits.has(beat) { notes.line(voice).mark(beat) == :yes }
-    }
   }
 }
 
@@ -105,6 +97,11 @@ pub fn Sheet.write(edit self, place: Place, mark: Mark) {
 
 // The first bar that has a clash, with that clash.
 pub fn Sheet.first_clash(self) -> (Size, Clash)? {
+  claim match result {
+    some((bar, clash)) => bar < @notes.size and clash.is_real(@clues[bar], @notes[bar])
+    none => every bar, notes in @notes { first_clash(@clues[bar], notes) is none }
+  }
+
   for bar, notes in @notes {
     if first_clash(@clues[bar], notes) is some(clash) { return (bar, clash) }
   }

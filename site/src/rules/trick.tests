@@ -17,3 +17,11 @@ test "some bars get the same reply from two tricks" {
   expect not tells_tricks_apart(rhythm_of(".x......"))
   expect not tells_tricks_apart(rhythm_of("........"))
 }
+
+// The claims about clashes rely on this for whether a trick's totals are wrong.
+test "a trick suits just those totals that some bar gives it, of the ones that a puzzle can show" {
+  (trick, taps, knocks) = (each(Trick.all), each(3..=5), each(2..=5))
+  bars = List.filled_by(256, bits => Rhythm { bits: u8(bits) })
+  expect trick.suits_totals(taps, knocks)
+    == bars.any(bar => bar.total() == taps and trick.reply_to(bar).total() == knocks)
+}
