@@ -42,6 +42,8 @@ spec fn can_be_finished(clues: Clues, notes: Notes) -> Bool {
 
 // Whether what the page says of this clash is so.
 pub spec fn Clash.is_real(self, clues: Clues, notes: Notes) -> Bool {
+  opaque
+
   match self {
     :rest_on_spark(beat) => clues.sparks is some(sparks)
       and sparks.has(beat)

@@ -96,6 +96,19 @@ pub fn Notes.write(edit self, cell: Cell, mark: Mark) {
     }
   }
 
+  claim every trick: Trick {
+    other = Cell.trick(trick)
+    is_renamed = cell is :trick(_) and mark == :yes and old @named == trick
+    other == cell or is_renamed or @mark(other) == old @mark(other)
+  }
+
+  // Notes that were true of an exchange still are, if the new mark is.
+  claim every exchange: Exchange {
+    if old @agree_with(exchange) and mark.allows(cell.is_true_of(exchange)) {
+      @agree_with(exchange)
+    }
+  }
+
   match cell {
     :beat(:dancer, beat) => @dancer = @dancer.written(beat, mark)
     :beat(:broom, beat) => @broom = @broom.written(beat, mark)

@@ -1,6 +1,7 @@
 // Solves a sheet as a person would, one step at a time. Every step has the same form: a cell must
 // have one mark, because the other leads to a clash. The setter uses this to grade its puzzles, and
 // the page uses it for hints.
+import ./argument { Exchange }
 import ./clash { Clash, first_clash }
 import ./clues { Clues }
 import ./notes { Cell, Mark, Notes, all_cells }
@@ -25,8 +26,33 @@ pub data Deduction {
 
 pub data Step { bar: Size, deduction: Deduction }
 
+// Whether a cell has this mark in every exchange that fits the clues and the notes so far.
+pub spec fn is_forced(clues: Clues, notes: Notes, cell: Cell, mark: Mark) -> Bool {
+  opaque
+
+  mark != :blank and every exchange: Exchange {
+    if clues.allow(exchange) and notes.agree_with(exchange) {
+      (mark == :yes) == cell.is_true_of(exchange)
+    }
+  }
+}
+
+// Whether it fills in at least one blank and nothing else, doesn't guess, and gives a true reason.
+pub spec fn Deduction.follows_from(self, clues: Clues, notes: Notes) -> Bool {
+  @cells.size > 0 and every cell in @cells {
+    notes.mark(cell) == :blank
+      and is_forced(clues, notes, cell, @mark)
+      and @clash.is_real(clues, @dead_end else supposing(notes, cell, @mark.opposite()))
+  }
+}
+
 // The easiest step that there is. The sheet has to be free of clashes.
 pub fn next_step(sheet: Sheet, limit: Effort) -> Step? {
+  claim if result is some(step) {
+    step.bar < sheet.clues.size
+      and step.deduction.follows_from(sheet.clues[step.bar], sheet.notes[step.bar])
+  }
+
   for effort in Effort.all[..Int(limit) + 1] {
     for bar, clues in sheet.clues {
       if deduce(clues, sheet.notes[bar], effort) is some(deduction) {
@@ -50,6 +76,8 @@ pub fn can_solve(clues: [Clues], limit: Effort) -> Bool {
 }
 
 fn deduce(clues: Clues, notes: Notes, effort: Effort) -> Deduction? {
+  claim if result is some(deduction) { deduction.follows_from(clues, notes) }
+
   for cell in all_cells {
     if not notes.is_open(cell) { continue }
     found = match (effort, cell) {
@@ -68,31 +96,58 @@ fn deduce(clues: Clues, notes: Notes, effort: Effort) -> Deduction? {
 
 // Cells that are settled by the very same clash make one step, as do all the rests after a total.
 fn at_a_glance(clues: Clues, notes: Notes, cell: Cell) -> Deduction? {
+  proved require all_cells.has(cell) and notes.is_open(cell)
+  claim if result is some(deduction) { deduction.follows_from(clues, notes) }
+
   (mark, clash) = try forced_mark(clues, notes, cell)
   cells = all_cells.filter(
     other => notes.is_open(other) and clash_after(clues, notes, other, mark.opposite()) == clash
   )
+  prove cells.has(cell)
+  prove every other in cells { is_settled_by(clues, notes, other, mark, clash) }
   Deduction { cells, mark, clash }
 }
 
+spec fn is_settled_by(clues: Clues, notes: Notes, cell: Cell, mark: Mark, clash: Clash) -> Bool {
+  is_forced(clues, notes, cell, mark)
+    and clash.is_real(clues, supposing(notes, cell, mark.opposite()))
+}
+
 fn forced_mark(clues: Clues, notes: Notes, cell: Cell) -> (Mark, Clash)? {
+  claim if result is some((mark, clash)) {
+    mark != :blank and clash_after(clues, notes, cell, mark.opposite()) == clash
+  }
+
   if clash_after(clues, notes, cell, :no) is some(clash) { return (:yes, clash) }
   (:no, try clash_after(clues, notes, cell, :yes))
 }
 
 fn clash_after(clues: Clues, notes: Notes, cell: Cell, mark: Mark) -> Clash? {
-  var tried = notes
-  tried.write(cell, mark)
-  first_clash(clues, tried)
+  claim if result is not none and mark != :blank { is_forced(clues, notes, cell, mark.opposite()) }
+  claim if result is some(clash) { clash.is_real(clues, supposing(notes, cell, mark)) }
+
+  first_clash(clues, supposing(notes, cell, mark))
+}
+
+fn supposing(take notes: Notes, cell: Cell, mark: Mark) -> Notes {
+  notes.write(cell, mark)
+  notes
 }
 
 // Writes a guess and all that follows at a glance. If that ends in a clash, the guess was wrong.
 fn by_trying(clues: Clues, start: Notes, cell: Cell, guess: Mark) -> Deduction? {
+  proved require guess != :blank and start.is_open(cell)
+  claim if result is some(deduction) { deduction.follows_from(clues, start) }
+
   var notes = start
   notes.write(cell, guess)
   loop {
+    invariant follows_guess(clues, start, cell, guess, notes)
+
     before = copy notes
     for other in all_cells {
+      invariant follows_guess(clues, start, cell, guess, notes)
+
       if not notes.is_open(other) { continue }
       (mark, _) = forced_mark(clues, notes, other) else continue
       notes.write(other, mark)
@@ -102,5 +157,13 @@ fn by_trying(clues: Clues, start: Notes, cell: Cell, guess: Mark) -> Deduction? 
     }
 
     if notes == before { return none }
+  }
+}
+
+// Whether `notes` are true of every exchange that would make the guess right.
+spec fn follows_guess(clues: Clues, start: Notes, cell: Cell, guess: Mark, notes: Notes) -> Bool {
+  every exchange: Exchange {
+    is_right = start.agree_with(exchange) and guess.allows(cell.is_true_of(exchange))
+    if clues.allow(exchange) and is_right { notes.agree_with(exchange) }
   }
 }
