@@ -1,5 +1,6 @@
 // A hint points out a wrong mark if there is one, and otherwise gives the easiest next step.
 import ./argument { Exchange }
+import ./clues { is_answer }
 import ./notes { Cell, Mark, Notes, all_cells }
 import ./reasoner { Deduction, Step, next_step }
 import ./sheet { Place, Sheet }
@@ -13,6 +14,19 @@ pub fn hint_for(sheet: Sheet, answer: [Exchange]) -> Hint? {
   // A right mark is never called wrong.
   claim if result is some(:mistake(place)) {
     sheet.mark(place) == if place.cell.is_true_of(answer[place.bar]) { Mark.no } else { Mark.yes }
+  }
+
+  // A wrong mark is never passed over.
+  claim (result is some(:mistake(_))) == not sheet.agrees_with(answer)
+
+  // A step can be worked out from the page, without the answer.
+  claim if result is some(:step(step)) {
+    step.deduction.follows_from(sheet.clues[step.bar], sheet.notes[step.bar])
+  }
+
+  // Whoever trusts a step is never led astray.
+  claim if result is some(:step(step)) and is_answer(sheet.clues, answer) {
+    step.is_true_of(answer)
   }
 
   for bar, notes in sheet.notes {
@@ -56,6 +70,15 @@ pub fn Hint.dead_end_in(self, bar: Size) -> Notes? {
 }
 
 pub fn Hint.follow(self, edit sheet: Sheet) {
+  claim if self is :mistake(place) { old sheet.is_printed(place) or sheet.mark(place) == :blank }
+
+  // A step that's right leaves right marks right.
+  claim every answer: List<Exchange> {
+    if self is :step(step) and step.is_true_of(answer) and is_answer(sheet.clues, answer) {
+      if old sheet.agrees_with(answer) { sheet.agrees_with(answer) }
+    }
+  }
+
   match self {
     :mistake(place) => sheet.write(place, :blank)
     :step(step) => step.write_on(edit sheet)

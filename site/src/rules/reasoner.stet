@@ -3,7 +3,7 @@
 // the page uses it for hints.
 import ./argument { Exchange }
 import ./clash { Clash, first_clash }
-import ./clues { Clues }
+import ./clues { Clues, is_answer }
 import ./notes { Cell, Mark, Notes, all_cells }
 import ./sheet { Place, Sheet }
 
@@ -64,7 +64,20 @@ pub fn next_step(sheet: Sheet, limit: Effort) -> Step? {
   none
 }
 
+pub spec fn Step.is_true_of(self, answer: [Exchange]) -> Bool {
+  @bar < answer.size and every cell in @deduction.cells {
+    @deduction.mark == if cell.is_true_of(answer[@bar]) { Mark.yes } else { Mark.no }
+  }
+}
+
 pub fn Step.write_on(self, edit sheet: Sheet) {
+  claim sheet.clues == old sheet.clues
+  claim every answer: List<Exchange> {
+    if is_answer(sheet.clues, answer) and old sheet.agrees_with(answer) and @is_true_of(answer) {
+      sheet.agrees_with(answer)
+    }
+  }
+
   for cell in @deduction.cells { sheet.write(Place { bar: @bar, cell }, @deduction.mark) }
 }
 

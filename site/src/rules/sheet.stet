@@ -1,7 +1,7 @@
 // A sheet is a puzzle's clues, with notes on every exchange.
 import ./argument { Exchange, Half, Voice }
 import ./clash { Clash, first_clash }
-import ./clues { Clues }
+import ./clues { Clues, is_answer }
 import ./notes { Cell, Mark, Notes }
 import ./rhythm { Beat, Rhythm, beats_in_half }
 
@@ -22,8 +22,25 @@ spec fn is_joined(before: Notes, half: Half, after: Notes) -> Bool {
   }
 }
 
+// Whether every mark on the sheet is true of the argument.
+pub spec fn Sheet.agrees_with(self, argument: [Exchange]) -> Bool {
+  argument.size == @notes.size and every bar, notes in @notes { notes.agree_with(argument[bar]) }
+}
+
 pub fn Sheet.new(clues: [Clues]) -> Sheet {
   claim result.clues == clues
+
+  // It starts with the known hits, and gives nothing else away.
+  claim every place: Place {
+    if place.bar < clues.size {
+      result.mark(place) == if result.is_printed(place) { Mark.yes } else { Mark.blank }
+    }
+  }
+
+  // A mark that can't be changed is never a wrong one.
+  claim every answer: List<Exchange> {
+    if is_answer(clues, answer) { result.agrees_with(answer) }
+  }
 
   Sheet { clues, notes: List.filled_by(clues.size, bar => printed_notes(clues, bar)) }
 }
@@ -31,6 +48,9 @@ pub fn Sheet.new(clues: [Clues]) -> Sheet {
 // The known hits of one exchange, with those that it shares with its neighbors.
 fn printed_notes(clues: [Clues], bar: Size) -> Notes {
   require bar < clues.size
+  claim every answer: List<Exchange> {
+    if is_answer(clues, answer) { result.agree_with(answer[bar]) }
+  }
 
   var taps = clues[bar].dancer.known_hits, knocks = clues[bar].broom.known_hits
   if bar > 0 {
@@ -47,8 +67,23 @@ fn printed_notes(clues: [Clues], bar: Size) -> Notes {
 
 pub fn Sheet.mark(self, place: Place) -> Mark { @notes[place.bar].mark(place.cell) }
 
+// Whether one place is a beat of a reply, and the other is where the next bar borrows it.
+pub spec fn Sheet.lends_to(self, from: Place, to: Place) -> Bool {
+  (:beat(:broom, knock), :beat(:dancer, tap)) = (from.cell, to.cell) else return false
+  to.bar == from.bar + 1
+    and to.bar < @clues.size
+    and tap < 4
+    and knock == if @clues[from.bar].lends == :first { tap } else { tap + 4 }
+}
+
 // A borrowed beat is on the sheet twice. This is its other place.
 pub fn Sheet.twin(self, place: Place) -> Place? {
+  claim every other: Place {
+    if place.bar < @clues.size {
+      (result == other) == (@lends_to(place, other) or @lends_to(other, place))
+    }
+  }
+
   bar = place.bar
   match place.cell {
     :beat(:dancer, beat) if bar > 0 and beat < beats_in_half => Place {
@@ -88,6 +123,20 @@ pub fn Sheet.write(edit self, place: Place, mark: Mark) {
   require place.bar < @clues.size
   claim @clues == old @clues
   claim if old @is_printed(place) { identical(self, old self) } else { @mark(place) == mark }
+
+  // No other beat changes, but for its twin.
+  claim every other: Place {
+    if other.bar < @clues.size and other.cell is :beat(_, _) {
+      other == place or old @twin(place) == other or @mark(other) == old @mark(other)
+    }
+  }
+
+  // A right mark never puts a wrong one anywhere else.
+  claim every answer: List<Exchange> {
+    if is_answer(@clues, answer) and old @agrees_with(answer) {
+      if mark.allows(place.cell.is_true_of(answer[place.bar])) { @agrees_with(answer) }
+    }
+  }
 
   if @is_printed(place) { return }
   twin = @twin(place)
