@@ -10,11 +10,15 @@ import ./story { chapter_for }
 import ./week_nav { WeekNav }
 import ./scene/scene { Scene }
 import ./sound/controls { ListeningOptions }
+import ./sound/playback
 import ./sound/speaker { Speaker, WebAudio }
 
 const config = site.Config { base: "./" }
 
 with Speaker = WebAudio {}
+
+// There's no other way to make a sound, so these two's claims cover all that's heard.
+claim never uses Speaker.play except [playback.sound_beat, playback.strike]
 
 var shows_help = false
 

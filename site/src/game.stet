@@ -18,7 +18,9 @@ pub live progress = @saved.value
 var night_on_arrival = @progress.latest
 
 pub live night = night_in_address() else @night_on_arrival
-pub live puzzle = puzzle_for(@night)
+
+// This holds the answer, so it's private: nothing that draws or sounds can look at it.
+live puzzle = puzzle_for(@night)
 pub live sheet = @progress.of_night(@night).restore(@puzzle.clues)
 pub live is_solved = @sheet.spells_out(@puzzle.answer)
 pub live is_untouched = @sheet == Sheet(@puzzle.clues)

@@ -60,6 +60,8 @@ pub fn stop() {
 
 // Sounds one hit at once, as it's marked.
 pub fn strike(voice: Voice, beat: Beat) {
+  claim before Speaker.play(sound, _) { sound == sound_of(voice, beat) }
+
   emit(sound_of(voice, beat), 0ms)
   act_out(voice)
 }
@@ -109,9 +111,7 @@ fn perform(cues: [Cue]) {
     // After a stall, the music carries on from here, and doesn't rush to catch up.
     now = Clock.monotonic()
     if due < now { due = now }
-    for sound in cue.backing { emit(sound, due - now) }
-    strikers = cue.strikers(@bars)
-    for voice in strikers { emit(sound_of(voice, cue.beat), due - now) }
+    strikers = sound_beat(cue, @bars, due - now)
 
     await sleep_until(due)
     @playhead = cue
@@ -119,6 +119,22 @@ fn perform(cues: [Cue]) {
     due = due + @beat_length * cue.percent / 100
     await sleep_until(due - lead)
   }
+}
+
+// Returns those who strike on it.
+fn sound_beat(cue: Cue, marks: [Notes], delay: Duration) -> List<Voice> {
+  // Only the backing and the marked hits are heard, and all at the same moment.
+  claim before Speaker.play(sound, lateness) {
+    lateness == delay
+      and (cue.backing.has(sound) or any voice: Voice {
+        cue.calls_for(voice, marks) and sound == sound_of(voice, cue.beat)
+      })
+  }
+
+  for sound in cue.backing { emit(sound, delay) }
+  strikers = cue.strikers(marks)
+  for voice in strikers { emit(sound_of(voice, cue.beat), delay) }
+  strikers
 }
 
 fn sleep_until(time: MonotonicTime) { await sleep(max(time - Clock.monotonic(), 0ms)) }

@@ -1,5 +1,6 @@
-import test_tabs { css, open_tab, wait }
-import ../player { beat, fill_row, listen, heard, Ear }
+import random
+import test_tabs { BrowserTab, css, open_tab, wait }
+import ../player { beat, fill_row, listen, heard, trick, Ear }
 import ./speaker { Speaker }
 
 with test_tabs, Speaker = Ear {}
@@ -20,6 +21,76 @@ test "the whole night can be heard with both voices together" {
   fill_row(tab, 2, "broom", "...x....")
   tab.click("Together")
   expect listen(tab, "Listen") == "t.kt...k" + "..kb...."
+}
+
+// What the rows on the screen should sound like, in the letters of `listen`.
+fn written_score(tab: BrowserTab, style: Style) -> Text {
+  screen = tab.screen().replace("known ", "")
+  var score = ""
+  for bar in 1..=tab.count(css(".bar")) {
+    taps = List.filled_by(8, at => screen.contains("Bar {bar}, dancer, beat {at + 1}: tap"))
+    knocks = List.filled_by(8, at => screen.contains("Bar {bar}, broom, beat {at + 1}: knock"))
+    if style == :together {
+      for at in 0..8 { score += letter_for(taps[at], knocks[at]) }
+    } else {
+      for is_hit in taps { score += letter_for(is_hit, false) }
+      for is_hit in knocks { score += letter_for(false, is_hit) }
+    }
+  }
+
+  score
+}
+
+table letter_for(taps: Bool, knocks: Bool) -> Str {
+  true  | true  => "b"
+  true  | false => "t"
+  false | true  => "k"
+  false | false => "."
+}
+
+test "marks that are made at random, right or wrong, are heard just as they're written" {
+  set_time_limit(120s)
+  tab = open_tab("/?week=1&day={each("tuesday", "friday")}")
+  chosen = each(Style.all)
+  var rng = random.new(each(1, 2, 3))
+  for _ in 0..24 {
+    bar = rng.below(tab.count(css(".bar"))) + 1
+    target = beat(bar, Voice.all[rng.below(2)].name, rng.below(8) + 1)
+    match rng.below(5) {
+      0 => tab.click(trick(bar, Trick.all[rng.below(4)].name))
+      1 => tab.right_click(target)
+      else => tab.click(target)
+    }
+  }
+
+  tab.click(chosen.label)
+  expect listen(tab, "Listen") == written_score(tab, chosen)
+}
+
+test "a hint isn't heard, and nor are the marks that it only supposes" {
+  tab = open_tab("/?week=1&day=saturday")
+  var before_hint = written_score(tab, :in_turn)
+  tab.click("Hint")
+  expect listen(tab, "Listen") == before_hint
+  while tab.count(css(".beat.supposed[data-mark=yes]")) == 0 {
+    tab.click("Fill it in")
+    before_hint = written_score(tab, :in_turn)
+    tab.click("Hint")
+  }
+
+  expect listen(tab, "Listen") == before_hint
+}
+
+test "a wrong hit sounds just as a right one does" {
+  tab = open_tab("/")
+
+  // The answer has a tap on 7 but not on 5, and a knock on 5 but not on 6.
+  for (voice, number) in [("dancer", 7), ("dancer", 5), ("broom", 5), ("broom", 6)] {
+    tab.click(beat(1, voice, number))
+  }
+
+  expect heard() == [:heel, :heel, :knock, :knock]
+  expect Speaker.play.calls.all(call => call.args.delay == 0ms)
 }
 
 test "marking a hit sounds it, and marking a rest doesn't" {

@@ -25,6 +25,9 @@ pub data Cue {
 pub fn Cue.includes(self, voice: Voice) -> Bool { (@solo else voice) == voice }
 
 pub fn cues_for(bars: [Size], style: Style) -> List<Cue> {
+  // Every beat has the same tick and the same length, so neither can hint at anything.
+  claim every cue in result { cue.backing == [Sound.clock_tick] and cue.percent == 100 }
+
   passes: List<Voice?> = if style == :together { [none] } else { [:dancer, :broom] }
   bars.flat_map(bar => passes.flat_map(solo => List.filled_by(beats_in_bar, beat => Cue {
     bar,
@@ -33,15 +36,20 @@ pub fn cues_for(bars: [Size], style: Style) -> List<Cue> {
   })))
 }
 
+// Whether it's this voice's turn, and the beat is marked with a hit.
+pub spec fn Cue.calls_for(self, voice: Voice, bars: [Notes]) -> Bool {
+  (@solo is none or @solo == voice) and bars[@bar].mark(:beat(voice, @beat)) == :yes
+}
+
 pub fn Cue.strikers(self, bars: [Notes]) -> List<Voice> {
-  claim every voice: Voice {
-    result.has(voice) == (@includes(voice) and bars[@bar].line(voice).mark(@beat) == :yes)
-  }
+  claim every voice: Voice { result.has(voice) == @calls_for(voice, bars) }
 
   Voice.all.filter(voice => @includes(voice) and bars[@bar].line(voice).hits.has(@beat))
 }
 
 // The dancer goes from heel to toe, so that a run of taps doesn't sound like a machine.
 pub fn sound_of(voice: Voice, beat: Beat) -> Sound {
+  claim if voice == :broom { result == :knock } else { result is :heel | :toe }
+
   if voice == :broom { :knock } else if beat % 2 == 0 { :heel } else { :toe }
 }
