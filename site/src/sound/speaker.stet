@@ -46,6 +46,11 @@ fn open_mixer() -> Mixer? {
 fn new_mixer() -> Mixer {
   context = AudioContext()
   input = DynamicsCompressorNode(context, threshold: -8, knee: 6, ratio: 12, attack: 0.001)
+
+  // A new compressor starts out clamped. Unless it lets go at once, it swallows the first hit.
+  input.release.value = 0.0
+  input.release.set_value_at_time(0.25, context.current_time + 0.05)
+
   input.connect(context.destination)
   Mixer { context, input }
 }

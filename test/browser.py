@@ -1,0 +1,152 @@
+"""Opens the built site in a real Chromium, for the scripts beside this file.
+
+Stet's page tests can't see the screen's pixels or hear its speakers, and these scripts can. This
+talks to Chromium by its DevTools protocol, and needs only Python's own library.
+"""
+
+import contextlib
+import functools
+import http.server
+import json
+import os
+import shutil
+import signal
+import subprocess
+import sys
+import tempfile
+import threading
+import time
+
+# A script that takes this many seconds has hung.
+TIME_LIMIT = 300
+
+
+class Tab:
+    def __init__(self, commands, replies, origin):
+        self.commands, self.replies, self.origin = commands, replies, origin
+        self.unread, self.last_id, self.session = b"", 0, {}
+        target = self.call("Target.createTarget", url="about:blank")
+        self.session = self.call("Target.attachToTarget", flatten=True, **target)
+
+    def call(self, method, **params):
+        self.last_id += 1
+        command = {"id": self.last_id, "method": method, "params": params, **self.session}
+        self.commands.write(json.dumps(command).encode() + b"\0")
+        self.commands.flush()
+        while (reply := self.next_message()).get("id") != self.last_id:
+            pass
+        if "error" in reply:
+            sys.exit(f"{method} failed: {reply['error']}")
+        return reply["result"]
+
+    def next_message(self):
+        while b"\0" not in self.unread:
+            self.unread += self.replies.read1(1 << 20) or sys.exit("Chromium has stopped.")
+        message, self.unread = self.unread.split(b"\0", 1)
+        return json.loads(message)
+
+    def run(self, function, *arguments):
+        """Calls a JavaScript function in the page, and waits for its result."""
+        expression = f"({function})(...{json.dumps(arguments)})"
+        reply = self.call(
+            "Runtime.evaluate", expression=expression, awaitPromise=True, returnByValue=True
+        )
+        if "exceptionDetails" in reply:
+            sys.exit(f"{function} failed: {reply['result'].get('description')}")
+        return reply["result"].get("value")
+
+    def resize(self, width, height):
+        self.call(
+            "Emulation.setDeviceMetricsOverride",
+            width=width, height=height, deviceScaleFactor=1, mobile=False,
+        )
+
+    def visit(self, query):
+        """Opens a night with no marks on it."""
+        self.call("Storage.clearDataForOrigin", origin=self.origin, storageTypes="local_storage")
+        self.call("Page.navigate", url=f"{self.origin}/{query}")
+        wait_until("the board is drawn", lambda: self.texts(".bar"))
+
+    def texts(self, selector):
+        return self.run("it => [...document.querySelectorAll(it)].map(e => e.textContent)", selector)
+
+    def boxes(self, selector):
+        """Each match's left, top, right and bottom in the window."""
+        return self.run(
+            """it => [...document.querySelectorAll(it)].map(e => e.getBoundingClientRect())
+                .map(box => [box.left, box.top, box.right, box.bottom])""",
+            selector,
+        )
+
+    def scroll_to(self, selector):
+        self.run("it => document.querySelector(it).scrollIntoView({block: 'center'})", selector)
+
+    def click(self, selector, button="left"):
+        """Clicks with the mouse, which a browser takes as leave to make a sound."""
+        self.scroll_to(selector)
+        [(left, top, right, bottom)] = self.boxes(selector)
+        for kind in ["mousePressed", "mouseReleased"]:
+            self.call(
+                "Input.dispatchMouseEvent",
+                type=kind, x=(left + right) / 2, y=(top + bottom) / 2, button=button, clickCount=1,
+            )
+        self.run("() => new Promise(requestAnimationFrame)")
+
+
+def wait_until(what, is_so, seconds=60):
+    deadline = time.monotonic() + seconds
+    while not is_so():
+        if time.monotonic() > deadline:
+            sys.exit(f"FAILED: gave up waiting until {what}.")
+        time.sleep(0.05)
+
+
+def expect(what, found, expected):
+    if found != expected:
+        sys.exit(f"FAILED: {what}\n     found: {found}\n  expected: {expected}")
+
+
+class QuietHandler(http.server.SimpleHTTPRequestHandler):
+    def log_message(self, *_):
+        pass
+
+
+@contextlib.contextmanager
+def serve(folder):
+    handler = functools.partial(QuietHandler, directory=folder)
+    with http.server.ThreadingHTTPServer(("127.0.0.1", 0), handler) as server:
+        threading.Thread(target=server.serve_forever, daemon=True).start()
+        yield f"http://127.0.0.1:{server.server_port}"
+
+
+def find_chromium():
+    names = [os.environ.get("CHROME_PATH"), os.environ.get("CHROME")]
+    names += ["chromium", "chromium-browser", "google-chrome", "chrome-headless-shell"]
+    found = [shutil.which(name) for name in names if name]
+    return next(filter(None, found), None) or sys.exit("Put Chromium on PATH, or set CHROME_PATH.")
+
+
+@contextlib.contextmanager
+def open_tab():
+    signal.signal(signal.SIGALRM, lambda *_: sys.exit("FAILED: the script ran out of time."))
+    signal.alarm(TIME_LIMIT)
+    with (
+        serve(os.environ["SITE"]) as origin,
+        tempfile.TemporaryDirectory(ignore_cleanup_errors=True) as profile,
+    ):
+        flags = ["--headless", "--remote-debugging-pipe", f"--user-data-dir={profile}"]
+        flags += ["--disable-background-networking", "--force-color-profile=srgb"]
+        flags += ["--autoplay-policy=document-user-activation-required"]
+        # Chromium won't start its own sandbox as root.
+        flags += ["--no-sandbox"] if os.geteuid() == 0 else []
+
+        # It reads commands from descriptor 3, and replies on 4.
+        launch = ["sh", "-c", 'exec "$@" 3<&0 4>&1 </dev/null >/dev/null 2>&1', "sh"]
+        chromium = subprocess.Popen(
+            launch + [find_chromium()] + flags, stdin=subprocess.PIPE, stdout=subprocess.PIPE
+        )
+        try:
+            yield Tab(chromium.stdin, chromium.stdout, origin)
+        finally:
+            chromium.terminate()
+            chromium.wait()
