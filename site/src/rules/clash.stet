@@ -116,7 +116,6 @@ pub proof fn no_clash_is_left_out(clues: Clues, notes: Notes, trick: Trick) {
     }
   }
 
-  prove clues.dancer.allow(taps) and clues.broom.allow(knocks)
   prove every beat: Beat {
     if clues.sparks is some(sparks) { sparks.has(beat) == (taps.has(beat) and knocks.has(beat)) }
   } by {

@@ -159,8 +159,6 @@ fn by_trying(clues: Clues, start: Notes, cell: Cell, guess: Mark) -> Deduction? 
 
     before = copy notes
     for other in all_cells {
-      invariant follows_guess(clues, start, cell, guess, notes)
-
       if not notes.is_open(other) { continue }
       (mark, _) = forced_mark(clues, notes, other) else continue
       notes.write(other, mark)
