@@ -44,6 +44,9 @@ ADD_STYLE = """rule => {
     extraStyle.textContent = "*, ::before, ::after { transition: none !important }" + rule
 }"""
 
+# In high contrast, the browser would put its own color in place of this one.
+NO_TEXT = "forced-color-adjust: none; color: transparent"
+
 LINES_OF_TEXT = """selector => [...document.querySelectorAll(selector)].flatMap(element => {
     const range = new Range()
     range.selectNodeContents(element)
@@ -105,7 +108,7 @@ class Scene:
         """The text of each match, once every line of it has been found to be large and plain."""
         selector = f"{self.selector} {part}"
         lines, texts = self.tab.run(LINES_OF_TEXT, selector), self.tab.texts(selector)
-        shares = self.ink(part, lines, BOLD_CONTRAST, style="color: transparent")
+        shares = self.ink(part, lines, BOLD_CONTRAST, style=NO_TEXT)
         is_legible = all(line[3] - line[1] >= 11 for line in lines) and min(shares, default=1) > 0.04
         return texts if is_legible else [f"({text} is illegible)" for text in texts]
 
@@ -192,3 +195,7 @@ with open_tab() as tab:
         tab.visit("?week=1&day=sunday")
         for check in [check_clues, check_marks, check_cards]:
             check(tab, f"at {width} by {height}")
+
+    tab.call("Emulation.setEmulatedMedia", features=[{"name": "forced-colors", "value": "active"}])
+    tab.visit("?week=1&day=sunday")
+    expect("a known hit in high contrast", read_row(Scene(tab, "#bar-1"), "dancer"), SUNDAY[0][0])
