@@ -50,3 +50,14 @@ html {
 button {
   touch-action: manipulation;
 }
+
+/*
+ * High contrast and printers both drop background colors. Whatever says something with them has this
+ * class, and brings its own piece of the night to stand on.
+ */
+.keeps-colors {
+  forced-color-adjust: none;
+  print-color-adjust: exact;
+  background: var(--night);
+  color: var(--text);
+}

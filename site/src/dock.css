@@ -92,3 +92,10 @@
     padding: 0;
   }
 }
+
+/* On paper, it would cover a bar. */
+@media print {
+  .dock {
+    display: none;
+  }
+}

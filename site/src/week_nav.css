@@ -40,6 +40,7 @@ a:hover {
   width: 2.9rem;
   padding: 0.35rem 0 0.2rem;
   border-radius: 8px;
+  color: var(--soft-text);
   font-size: 0.72rem;
 }
 

@@ -14,7 +14,7 @@ pub view WeekNav() {
       <span>"Week {@week}"</span>
       <WeekLink night={game.night.weeks_later(1)} label="Next week" icon={icons.chevron_right}/>
     </div>
-    <div class="days">
+    <div class="days keeps-colors">
       for day in Day.all { <NightLink night={Night { week: @week, day }}/> }
     </div>
   </nav>

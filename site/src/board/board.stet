@@ -10,7 +10,7 @@ import ./part { Part }
 import ./trick_picker { TrickPicker }
 
 pub view Board() {
-  <div class="board">
+  <div class="board keeps-colors">
     for bar, clues in game.sheet.clues key bar {
       <Bar bar={bar} clues={clues} notes={game.hint?.dead_end_in(bar) else game.sheet.notes[bar]}/>
     }

@@ -15,7 +15,7 @@ table rule_of(trick: Trick) -> Str {
 }
 
 pub view TrickCards() {
-  <div class="cards" role="group" aria-label="The four tricks">
+  <div class="cards keeps-colors" role="group" aria-label="The four tricks">
     for trick in Trick.all { <TrickCard trick={trick}/> }
   </div>
 }
