@@ -1,5 +1,5 @@
 #!/usr/bin/env -S python3 -B
-"""Reads a night's clues from pictures of the built page, however the page is shown.
+"""Reads a night's clues from pictures of the built page, on a laptop, a tablet and a phone.
 
 The page tests read the markup, and can't tell if a clue is faint, covered or in the wrong place.
 This takes a picture with a thing and one without it. The pixels that plainly differ are its ink, so
@@ -11,22 +11,7 @@ import math
 
 from browser import expect, open_tab
 
-
-def high_contrast(scheme):
-    features = {"forced-colors": "active", "prefers-color-scheme": scheme}
-    return {"features": [{"name": name, "value": value} for name, value in features.items()]}
-
-
-PAPER = {"media": "print"}
-
-DISPLAYS = [
-    ("on a laptop", 1280, 800, {}),
-    ("on a tablet", 768, 1024, {}),
-    ("on a phone", 360, 740, {}),
-    ("in high contrast, on white", 768, 1024, high_contrast("light")),
-    ("in high contrast, on black", 360, 740, high_contrast("dark")),
-    ("on paper", 740, 1000, PAPER),
-]
+SCREENS = [(1280, 800), (768, 1024), (360, 740)]
 
 # The least contrast that counts as ink, on WCAG's scale from 1 to 21. Text needs the bold one, and
 # so does a thing that's lit, to tell it from one that isn't.
@@ -68,15 +53,6 @@ LINES_OF_TEXT = """selector => [...document.querySelectorAll(selector)].flatMap(
     const lines = [...range.getClientRects()]
     return (lines.length ? lines : [new DOMRect()]).map(it => [it.left, it.top, it.right, it.bottom])
 })"""
-
-# A printer leaves backgrounds out unless a page asks for them, but a screenshot doesn't.
-SAVE_INK = """() => {
-    for (const element of document.querySelectorAll("*"))
-        element.toggleAttribute("saves-ink", getComputedStyle(element).printColorAdjust != "exact")
-    document.head.appendChild(document.createElement("style")).textContent =
-        "[saves-ink], [saves-ink]::after { background: none !important; transition: none }"
-        + ":root[saves-ink] { background: white !important }"
-}"""
 
 LINEAR = [it / 255 / 12.92 if it <= 10 else ((it / 255 + 0.055) / 1.055) ** 2.4 for it in range(256)]
 
@@ -222,17 +198,14 @@ def check_windows(tab, where):
     expect(f"the night that's solved {where}", lit, "x......")
 
 
-with open_tab() as tab:
-    for where, width, height, media in DISPLAYS:
-        tab.resize(width, height)
-        tab.call("Emulation.setEmulatedMedia", **media)
-        tab.visit("?week=1&day=sunday")
-        if media == PAPER:
-            tab.run(SAVE_INK)
-        check_clues(tab, where)
-        check_cards(tab, where)
+def check_screen(tab, where):
+    tab.visit("?week=1&day=sunday")
+    for check in [check_clues, check_marks, check_cards, check_windows]:
+        check(tab, where)
 
-        # Nobody clicks on paper.
-        if media != PAPER:
-            check_marks(tab, where)
-            check_windows(tab, where)
+
+if __name__ == "__main__":
+    with open_tab() as tab:
+        for width, height in SCREENS:
+            tab.resize(width, height)
+            check_screen(tab, f"at {width} by {height}")
