@@ -74,3 +74,21 @@ test "the puzzle can be solved when the save is unreadable, or there's no room f
   solve_monday(tab)
   expect tab.count(css(".smile")) == 1
 }
+
+test "Start over can be taken back after another tab has marked another night" {
+  (one, other) = (open_tab("/?week=1&day=monday"), open_tab("/?week=1&day=tuesday"))
+  one.click(beat(1, "dancer", 2))
+  one.click("Start over")
+  other.click(trick(1, "echo"))
+  expect one.is_enabled("Undo")
+  one.click("Undo")
+  expect row(one, 1, "dancer") == "Xx?X????"
+}
+
+test "the band goes home when another tab starts the night over" {
+  (one, other) = (open_tab("/"), open_tab("/"))
+  solve_monday(one)
+  expect one.count(css(".music")) == 1
+  other.click("Start over")
+  expect one.count(css(".music")) == 0
+}
