@@ -1,0 +1,69 @@
+import test_tabs { BrowserTab, css, open_tab }
+import ./player { Ear, beat, solve_monday, trick }
+import ./rules/rhythm { Beat }
+import ./sound/speaker { Speaker }
+
+with test_tabs, Speaker = Ear {}
+
+const monday = "/?week=1&day=monday"
+
+type Move = click_beat(Beat) | click_echo | hint | undo | redo | start_over
+
+fn make(move: Move, tab: BrowserTab) {
+  match move {
+    :click_beat(at) => tab.click(beat(1, "broom", at + 1))
+    :click_echo => tab.click(trick(1, "echo"))
+    :hint => tab.press("h")
+    :undo => tab.press("ctrl+z")
+    :redo => tab.press("ctrl+shift+z")
+    :start_over => if tab.is_enabled("Start over") { tab.click("Start over") }
+  }
+}
+
+// The marks, and all that hangs on them.
+data Play { marks: Text, dock: List<Text>, can_undo: Bool, can_redo: Bool, has_band: Bool }
+
+fn play_in(tab: BrowserTab) -> Play {
+  Play {
+    marks: tab.screen().lines().filter(line => line.starts_with("[Bar ")).join(" "),
+    dock: tab.texts(css(".dock")),
+    can_undo: tab.is_enabled("Undo"),
+    can_redo: tab.is_enabled("Redo"),
+    has_band: tab.count(css(".music")) == 1,
+  }
+}
+
+test "a tab plays as if it were alone, whatever another does on another night" (
+  moves: [(Move, Move); 6],
+  starts_solved: Bool,
+) {
+  set_time_limit(120s)
+  (tab, other) = (open_tab(monday), open_tab("/?week=1&day=tuesday"))
+  alone = open_tab(monday, browser: "phone")
+  if starts_solved {
+    for it in [tab, alone] { solve_monday(it) }
+  }
+
+  for (own, others) in moves {
+    for it in [tab, alone] { make(own, it) }
+    make(others, other)
+    expect play_in(tab) == play_in(alone)
+  }
+}
+
+test "a tab is as good as reloaded when another changes its marks, and otherwise carries on" (
+  moves: [(Move, Move); 6],
+  starts_solved: Bool,
+) {
+  set_time_limit(120s)
+  (tab, other, fresh) = (open_tab(monday), open_tab(monday), open_tab(monday))
+  if starts_solved { solve_monday(tab) }
+  for (own, others) in moves {
+    make(own, tab)
+    before = play_in(tab)
+    make(others, other)
+    fresh.reload()
+    reloaded = play_in(fresh)
+    expect play_in(tab) == if reloaded.marks == before.marks { before } else { reloaded }
+  }
+}
