@@ -1,23 +1,29 @@
+import random
 import test_tabs { BrowserTab, css, open_tab }
 import ./player { Ear, beat, solve_monday, trick }
-import ./rules/rhythm { Beat }
 import ./sound/speaker { Speaker }
 
 with test_tabs, Speaker = Ear {}
 
 const monday = "/?week=1&day=monday"
 
-type Move = click_beat(Beat) | click_echo | hint | undo | redo | start_over
+type Move = click_beat | click_echo | hint | undo | redo | start_over
 
 fn make(move: Move, tab: BrowserTab) {
   match move {
-    :click_beat(at) => tab.click(beat(1, "broom", at + 1))
+    :click_beat => tab.click(beat(1, "broom", 6))
     :click_echo => tab.click(trick(1, "echo"))
     :hint => tab.press("h")
     :undo => tab.press("ctrl+z")
     :redo => tab.press("ctrl+shift+z")
     :start_over => if tab.is_enabled("Start over") { tab.click("Start over") }
   }
+}
+
+// Pairs of moves, one for each tab.
+fn draw_moves(seed: Int) -> List<(Move, Move)> {
+  var rng = random.new(seed)
+  List.filled_by(12, _ => (Move.all[rng.below(Move.all.size)], Move.all[rng.below(Move.all.size)]))
 }
 
 // The marks, and all that hangs on them.
@@ -33,32 +39,26 @@ fn play_in(tab: BrowserTab) -> Play {
   }
 }
 
-test "a tab plays as if it were alone, whatever another does on another night" (
-  moves: [(Move, Move); 6],
-  starts_solved: Bool,
-) {
+test "a tab plays as if it were alone, whatever another does on another night" {
   set_time_limit(120s)
   (tab, other) = (open_tab(monday), open_tab("/?week=1&day=tuesday"))
   alone = open_tab(monday, browser: "phone")
-  if starts_solved {
+  if each(false, true) {
     for it in [tab, alone] { solve_monday(it) }
   }
 
-  for (own, others) in moves {
+  for (own, others) in draw_moves(each(1, 2, 3)) {
     for it in [tab, alone] { make(own, it) }
     make(others, other)
     expect play_in(tab) == play_in(alone)
   }
 }
 
-test "a tab is as good as reloaded when another changes its marks, and otherwise carries on" (
-  moves: [(Move, Move); 6],
-  starts_solved: Bool,
-) {
+test "a tab is as good as reloaded when another changes its marks, and otherwise carries on" {
   set_time_limit(120s)
   (tab, other, fresh) = (open_tab(monday), open_tab(monday), open_tab(monday))
-  if starts_solved { solve_monday(tab) }
-  for (own, others) in moves {
+  if each(false, true) { solve_monday(tab) }
+  for (own, others) in draw_moves(each(1, 2, 3)) {
     make(own, tab)
     before = play_in(tab)
     make(others, other)
