@@ -10,8 +10,7 @@ import ./rules/setter { puzzle_for }
 import ./rules/sheet { Place, Sheet }
 import ./sound/playback
 
-// Undo would erase what another tab has written, so that ends the history.
-live saved = storage.slot("progress", Progress {}, on.outside_change: @history.clear())
+live saved = storage.slot("progress", Progress {}, on.outside_change: notice_other_tab())
 pub live progress = @saved.value
 
 // An address that names no night carries on from the last visit.
@@ -27,6 +26,9 @@ pub live is_untouched = @sheet == Sheet(@puzzle.clues)
 
 pub var history = undo.History<Sheet>.new()
 
+// The marks that the history leads up to. They're the sheet's until another tab changes it.
+var own_sheet: Sheet? = none
+
 var wants_hint = false
 pub live hint = if @wants_hint and not @is_solved { hint_for(@sheet, @puzzle.answer) } else { none }
 
@@ -38,8 +40,24 @@ task begin_night {
   restart on @night
 
   playback.stop()
+  take_up_sheet()
+}
+
+// Every night is in the one slot, so another tab's save may have nothing to do with tonight.
+fn notice_other_tab() {
+  if @own_sheet != @sheet { take_up_sheet() }
+}
+
+// Carries on from marks that this tab didn't just make, which Undo would erase.
+fn take_up_sheet() {
   @history.clear()
+  @own_sheet = @sheet
   @wants_hint = false
+  stop_band()
+}
+
+fn stop_band() {
+  if playback.playing == :finale { playback.stop() }
 }
 
 pub fn write(place: Place, mark: Mark) {
@@ -95,5 +113,6 @@ fn save(changed: Sheet) {
   @wants_hint = false
   (tonight, solves) = (@night, changed.spells_out(@puzzle.answer))
   @saved.change(it => it.record(tonight, changed, solves))
-  if solves { playback.play(:finale) } else if playback.playing == :finale { playback.stop() }
+  @own_sheet = changed
+  if solves { playback.play(:finale) } else { stop_band() }
 }
