@@ -88,3 +88,11 @@ test "a hint that tries a trick shows where it leads, without writing that down"
   tab.click("Put the hint away")
   expect tab.count(css(".supposed, .clashing")) == 0
 }
+
+test "a hint that says how a row ends fills in the whole of it" {
+  tab = open_tab("/?week=1&day=tuesday")
+  hint_until(tab, "Bar 2: all 4 taps are there, so the dancer rests on the other beats.")
+  expect row(tab, 2, "dancer") == "?xx???XX"
+  tab.click("Fill it in")
+  expect row(tab, 2, "dancer") == ".xx...XX"
+}
