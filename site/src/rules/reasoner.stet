@@ -1,10 +1,11 @@
 // Solves a sheet as a person would, one step at a time. Every step has the same form: a cell must
 // have one mark, because the other leads to a clash. The setter uses this to grade its puzzles, and
 // the page uses it for hints.
-import ./argument { Exchange }
+import ./argument { Exchange, Voice }
 import ./clash { Clash, first_clash }
 import ./clues { Clues, is_answer }
 import ./notes { Cell, Mark, Notes, all_cells }
+import ./rhythm { Beat }
 import ./sheet { Place, Sheet }
 
 // How far ahead the solver looks, from the least to the most.
@@ -37,9 +38,19 @@ pub spec fn is_forced(clues: Clues, notes: Notes, cell: Cell, mark: Mark) -> Boo
   }
 }
 
+// A total speaks of its whole row, so a step that's seen from one leaves no blank there.
+pub spec fn Deduction.finishes_its_row(self, notes: Notes) -> Bool {
+  @dead_end is not none or every voice: Voice {
+    every beat: Beat {
+      is_counted = @clash is :too_many_hits(whose, _) | :too_few_hits(whose, _) and whose == voice
+      if is_counted and notes.mark(:beat(voice, beat)) == :blank { @cells.has(:beat(voice, beat)) }
+    }
+  }
+}
+
 // Whether it fills in at least one blank and nothing else, doesn't guess, and gives a true reason.
 pub spec fn Deduction.follows_from(self, clues: Clues, notes: Notes) -> Bool {
-  @cells.size > 0 and every cell in @cells {
+  @cells.size > 0 and @finishes_its_row(notes) and every cell in @cells {
     notes.mark(cell) == :blank
       and is_forced(clues, notes, cell, @mark)
       and @clash.is_real(clues, @dead_end else supposing(notes, cell, @mark.opposite()))
