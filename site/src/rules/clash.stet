@@ -36,6 +36,14 @@ pub fn Clash.involves_total(self, voice: Voice) -> Bool {
   }
 }
 
+// Whether this is a clash with a row's total, and the cell is in that row.
+pub fn Clash.counts(self, cell: Cell) -> Bool {
+  match self {
+    :too_many_hits(whose, _) | :too_few_hits(whose, _) => cell is :beat(voice, _) and voice == whose
+    else => false
+  }
+}
+
 spec fn can_be_finished(clues: Clues, notes: Notes) -> Bool {
   any exchange: Exchange { clues.allow(exchange) and notes.agree_with(exchange) }
 }

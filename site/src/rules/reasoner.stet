@@ -124,12 +124,38 @@ fn at_a_glance(clues: Clues, notes: Notes, cell: Cell) -> Deduction? {
   claim if result is some(deduction) { deduction.follows_from(clues, notes) }
 
   (mark, clash) = try forced_mark(clues, notes, cell)
+  prove clash.is_real(clues, supposing(notes, cell, mark.opposite()))
   cells = all_cells.filter(
-    other => notes.is_open(other) and clash_after(clues, notes, other, mark.opposite()) == clash
+    other => notes.is_open(other)
+      and (clash.counts(other) or clash_after(clues, notes, other, mark.opposite()) == clash)
   )
   prove cells.has(cell)
-  prove every other in cells { is_settled_by(clues, notes, other, mark, clash) }
+  prove every other in cells { is_settled_by(clues, notes, other, mark, clash) } by {
+    if clash.counts(other) {
+      blanks_count_alike(clues, notes, cell, other, mark, clash)
+    } else {
+      prove clash_after(clues, notes, other, mark.opposite()) == clash
+    }
+  }
+
   Deduction { cells, mark, clash }
+}
+
+// A total that settles one blank settles every blank in its row.
+proof fn blanks_count_alike(
+  clues: Clues,
+  notes: Notes,
+  cell: Cell,
+  other: Cell,
+  mark: Mark,
+  clash: Clash,
+) {
+  require mark != :blank and notes.is_open(cell) and notes.is_open(other) and clash.counts(other)
+  require clash.is_real(clues, supposing(notes, cell, mark.opposite()))
+  claim is_settled_by(clues, notes, other, mark, clash)
+
+  prove clash.is_real(clues, supposing(notes, other, mark.opposite()))
+  prove clash_after(clues, notes, other, mark.opposite()) is not none
 }
 
 spec fn is_settled_by(clues: Clues, notes: Notes, cell: Cell, mark: Mark, clash: Clash) -> Bool {
