@@ -96,3 +96,11 @@ test "a hint that says how a row ends fills in the whole of it" {
   tab.click("Fill it in")
   expect row(tab, 2, "dancer") == ".xx...XX"
 }
+
+test "a cross that a hint only supposes isn't passed off as the player's" {
+  set_time_limit(120s)
+  tab = open_tab("/?week=1&day=sunday")
+  hint_until(tab, "Bar 1: suppose the dancer taps on beat 1.")
+  expect tab.name_of(trick(1, "reverse")) == "Bar 1, Reverse, crossed out"
+  expect tab.name_of(trick(1, "echo")) == "Bar 1, Echo, crossed out, supposed"
+}
