@@ -92,6 +92,10 @@ class Scene:
     def ink(self, part, boxes, contrast=SHAPE_CONTRAST, style="visibility: hidden"):
         """How much of each box the part has inked, from 0 to 1."""
         without = Picture(self.tab, self.area, f"{self.selector} {part} {{ {style} !important }}")
+        return self.differences(without, boxes, contrast)
+
+    def differences(self, without, boxes, contrast=SHAPE_CONTRAST):
+        """How much of each box is plainly different in another picture, from 0 to 1."""
 
         def is_inked(x, y):
             darker, lighter = sorted(it.luminance(x, y) + 0.05 for it in [self.picture, without])
@@ -189,10 +193,28 @@ def check_cards(tab, where):
         expect(f"the rule of {name} {where}", card.legible_texts(".rule"), [rule])
 
 
+def press_hint(tab):
+    tab.run("() => document.querySelector('.hint-button').click()")
+
+
+def check_supposed_marks(tab, where):
+    """Each kind of mark has to look different when a hint only supposes it."""
+    tab.visit("?week=1&day=sunday")
+    kinds = [f".{cell}.supposed[data-mark={it}]" for cell in ["beat", "trick"] for it in ["yes", "no"]]
+    while not all(tab.texts(f"#bar-1 {kind}") for kind in kinds):
+        press_hint(tab)
+    bar = Scene(tab, "#bar-1")
+    boxes = [bar.boxes(kind)[0] for kind in kinds]
+    tab.run("() => document.querySelectorAll('.supposed').forEach(it => it.classList.remove('supposed'))")
+    shares = bar.differences(Picture(tab, bar.area), boxes)
+    alike = [kind for kind, share in zip(kinds, shares) if share < 0.005]
+    expect(f"supposed marks that look like the player's {where}", alike, [])
+
+
 def check_windows(tab, where):
     tab.visit("?week=1&day=monday")
     while tab.texts(".hint-button"):
-        tab.run("() => document.querySelector('.hint-button').click()")
+        press_hint(tab)
     week = Scene(tab, ".days")
     lit = spell(week.ink(".window", week.boxes(".window"), BOLD_CONTRAST), 0.5, "x")
     expect(f"the night that's solved {where}", lit, "x......")
@@ -200,7 +222,7 @@ def check_windows(tab, where):
 
 def check_screen(tab, where):
     tab.visit("?week=1&day=sunday")
-    for check in [check_clues, check_marks, check_cards, check_windows]:
+    for check in [check_clues, check_marks, check_cards, check_supposed_marks, check_windows]:
         check(tab, where)
 
 

@@ -104,3 +104,26 @@ test "a cross that a hint only supposes isn't passed off as the player's" {
   expect tab.name_of(trick(1, "reverse")) == "Bar 1, Reverse, crossed out"
   expect tab.name_of(trick(1, "echo")) == "Bar 1, Echo, crossed out, supposed"
 }
+
+// What a screen reader says of each beat and trick.
+fn spoken(tab: BrowserTab) -> List<Text> {
+  tab.screen().split('[').list().filter(it => it.starts_with("Bar ")).map(it => Text(it.cut(']').0))
+}
+
+test "whatever a hint adds to the board is read out as supposed, and nothing else is" {
+  set_time_limit(120s)
+  tab = open_tab("/?week={each(1, 2)}&day=sunday")
+  var supposed = 0
+  while tab.is_visible("Hint") {
+    own = spoken(tab)
+    tab.click("Hint")
+    for at, words in spoken(tab) {
+      expect words.contains(", supposed") == (words != own[at])
+      if words != own[at] { supposed += 1 }
+    }
+
+    tab.click("Fill it in")
+  }
+
+  expect supposed > 0
+}
