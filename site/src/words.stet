@@ -21,6 +21,12 @@ pub fn beat_state(voice: Voice, mark: Mark) -> Text {
   }
 }
 
+// Ends a mark's label, for those who can't see that it's dotted.
+pub table supposed_suffix(is_supposed: Bool) -> Str {
+  true  => ", supposed"
+  false => ""
+}
+
 // What's wrong, as a clause that can end a sentence.
 pub fn complaint(clash: Clash) -> Text {
   match clash {

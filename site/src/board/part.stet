@@ -41,6 +41,7 @@ pub view Part(bar: Size, voice: Voice, clues: Clues, notes: Notes, clash: Clash?
 view BeatButton(bar: Size, voice: Voice, beat: Beat, mark: Mark, is_clashing: Bool) {
   live place = Place { bar, cell: :beat(voice, beat) }
   live is_printed = game.sheet.is_printed(@place)
+  live is_supposed = mark != game.sheet.mark(@place)
   live is_playing = playback.playing is not some(:example(_)) and playback.is_at(bar, voice, beat)
   live state = "{if @is_printed { "known " } else { "" }}{words.beat_state(voice, mark)}"
 
@@ -53,12 +54,12 @@ view BeatButton(bar: Size, voice: Voice, beat: Beat, mark: Mark, is_clashing: Bo
     class.borrowed={game.sheet.twin(@place) is not none}
     class.clashing={is_clashing}
     class.hinted={game.is_hinted(@place)}
-    class.supposed={mark != game.sheet.mark(@place)}
+    class.supposed={@is_supposed}
     class.tied={cursor.is_tied_to_pointer(@place)}
     class.playing={@is_playing}
     data-mark={mark.name}
     data-beat={beat + 1}
-    aria-label="Bar {bar + 1}, {voice.name}, beat {beat + 1}: {@state}"
+    aria-label="Bar {bar + 1}, {voice.name}, beat {beat + 1}: {@state}{words.supposed_suffix(@is_supposed)}"
     on.focus={cursor.move_to(@place)}
     on.blur={cursor.point_at(none)}
     on.pointerenter={cursor.point_at(@place)}

@@ -38,7 +38,6 @@
 }
 
 .trick[data-mark="no"] {
-  border-style: dashed;
   background: var(--night);
   color: #8486ab;
   text-decoration: line-through;
@@ -60,6 +59,12 @@
   border: 2px dashed var(--broom);
   background: var(--panel);
   color: var(--broom);
+}
+
+.trick.supposed[data-mark="no"] {
+  border: 2px dashed var(--soft-text);
+  color: var(--soft-text);
+  text-decoration-style: dotted;
 }
 
 .icon {

@@ -4,6 +4,7 @@ import ../rules/clash { Clash }
 import ../rules/notes { Mark, Notes }
 import ../rules/sheet { Place }
 import ../rules/trick { Trick }
+import ../words
 import ./cursor
 
 pub view TrickPicker(bar: Size, notes: Notes, clash: Clash?) {
@@ -21,6 +22,8 @@ pub view TrickPicker(bar: Size, notes: Notes, clash: Clash?) {
 
 view TrickButton(bar: Size, trick: Trick, mark: Mark, is_clashing: Bool) {
   live place = Place { bar, cell: :trick(trick) }
+  live is_supposed = mark != game.sheet.mark(@place)
+  live state = if mark == :no { ", crossed out" } else { "" }
 
   <button
     id={cursor.id_of(@place)}
@@ -28,9 +31,9 @@ view TrickButton(bar: Size, trick: Trick, mark: Mark, is_clashing: Bool) {
     class="plain trick"
     class.clashing={is_clashing}
     class.hinted={game.is_hinted(@place)}
-    class.supposed={mark != game.sheet.mark(@place)}
+    class.supposed={@is_supposed}
     data-mark={mark.name}
-    aria-label="Bar {bar + 1}, {trick.label}{if mark == :no { ", crossed out" } else { "" }}"
+    aria-label="Bar {bar + 1}, {trick.label}{@state}{words.supposed_suffix(@is_supposed)}"
     aria-pressed={mark == :yes}
     on.focus={cursor.move_to(@place)}
     on.keydown={cursor.press(event)}
