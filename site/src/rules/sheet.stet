@@ -4,6 +4,7 @@ import ./clash { Clash, first_clash }
 import ./clues { Clues, is_answer }
 import ./notes { Cell, Mark, Notes }
 import ./rhythm { Beat, Rhythm, beats_in_half }
+import ./trick { Trick }
 
 pub data Place { bar: Size, cell: Cell }
 
@@ -128,6 +129,16 @@ pub fn Sheet.write(edit self, place: Place, mark: Mark) {
   claim every other: Place {
     if other.bar < @clues.size and other.cell is :beat(_, _) {
       other == place or old @twin(place) == other or @mark(other) == old @mark(other)
+    }
+  }
+
+  // No other trick changes, but for the name that a new one in the same bar replaces.
+  claim every bar in 0..@clues.size {
+    every trick: Trick {
+      other = Place { bar, cell: :trick(trick) }
+      is_renamed =
+        bar == place.bar and place.cell is :trick(_) and mark == :yes and old @mark(other) == :yes
+      other == place or is_renamed or @mark(other) == old @mark(other)
     }
   }
 
