@@ -8,6 +8,13 @@ limits site
   only site/src/game may use site/src/rules/setter.stet, site/src/rules/hint.hint_for
   only site/src/rules/ may use site/src/rules/reasoner.stet, site/src/rules/puzzle.stet
   only site/src/dock, site/src/board/ may use site/src/game.hint, site/src/game.is_hinted
+
+  // Nor can the sound's code get the game to fill the answer in, or try marks until it's solved.
+  only site/src/dock, site/src/commands may use site/src/game.advance_hint
+  only site/src/app may use site/src/commands.press
+  only site/src/board/ may use site/src/game.write, site/src/game.cycle, site/src/game.toggle
+  only site/src/board/ may use site/src/board/cursor.press
+
   only site/src/sound/playback may use site/src/sound/speaker.Speaker
   only site/src/sound/speaker may use Media
 
