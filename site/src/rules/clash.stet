@@ -115,7 +115,6 @@ pub proof fn no_clash_is_left_out(clues: Clues, notes: Notes, trick: Trick) {
     prove not Clash.broken_thread(trick, beat).is_real(clues, notes)
   }
 
-  same_beats_are_equal(knocks, exchange.knocks())
   prove every voice: Voice { clues.about(voice).allow(notes.line(voice).hits) } by {
     full_line_adds_up(notes.line(voice))
     if clues.about(voice).total is some(total) {
@@ -130,11 +129,6 @@ pub proof fn no_clash_is_left_out(clues: Clues, notes: Notes, trick: Trick) {
     prove not Clash.rest_on_spark(beat).is_real(clues, notes)
     prove not Clash.together_without_spark(beat).is_real(clues, notes)
   }
-}
-
-proof fn same_beats_are_equal(one: Rhythm, other: Rhythm) {
-  require every beat: Beat { one.has(beat) == other.has(beat) }
-  claim one == other
 }
 
 proof fn full_line_adds_up(line: Line) {
