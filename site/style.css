@@ -52,8 +52,8 @@ button {
 }
 
 /*
- * High contrast and printers both drop background colors. Whatever says something with them has this
- * class, and brings its own piece of the night to stand on.
+ * High contrast and printers both drop background colors. Whatever says something with them has
+ * this class, and brings its own piece of the night to stand on.
  */
 .keeps-colors {
   forced-color-adjust: none;

@@ -200,12 +200,16 @@ def press_hint(tab):
 def check_supposed_marks(tab, where):
     """Each kind of mark has to look different when a hint only supposes it."""
     tab.visit("?week=1&day=sunday")
-    kinds = [f".{cell}.supposed[data-mark={it}]" for cell in ["beat", "trick"] for it in ["yes", "no"]]
+    cells, marks = ["beat", "trick"], ["yes", "no"]
+    kinds = [f".{cell}.supposed[data-mark={mark}]" for cell in cells for mark in marks]
     while not all(tab.texts(f"#bar-1 {kind}") for kind in kinds):
         press_hint(tab)
     bar = Scene(tab, "#bar-1")
     boxes = [bar.boxes(kind)[0] for kind in kinds]
-    tab.run("() => document.querySelectorAll('.supposed').forEach(it => it.classList.remove('supposed'))")
+    tab.run(
+        "name => document.querySelectorAll('.' + name).forEach(it => it.classList.remove(name))",
+        "supposed",
+    )
     shares = bar.differences(Picture(tab, bar.area), boxes)
     alike = [kind for kind, share in zip(kinds, shares) if share < 0.005]
     expect(f"supposed marks that look like the player's {where}", alike, [])
