@@ -23,6 +23,20 @@ pub fn row(tab: BrowserTab, bar: Int, voice: Str) -> Text {
   text
 }
 
+// The marks on Echo, Reverse, Invert and Stretch, with x for the name and a dot for a cross.
+pub fn tricks(tab: BrowserTab, bar: Int) -> Text {
+  var text = ""
+  for name in ["echo", "reverse", "invert", "stretch"] {
+    text += match tab.attribute(trick(bar, name), "data-mark") else "" {
+      "yes" => "x"
+      "no" => "."
+      else => "?"
+    }
+  }
+
+  text
+}
+
 // Clicks each hit of the rhythm that's still blank.
 pub fn fill_row(tab: BrowserTab, bar: Int, voice: Str, rhythm: Str) {
   shown = row(tab, bar, voice)
