@@ -44,7 +44,7 @@ test "a reply has one name, and a second click crosses it out" {
   tab.click(trick(1, "invert"))
   expect tab.texts(css("#bar-1 [aria-pressed=true]")) == ["Invert"]
   tab.click(trick(1, "invert"))
-  expect tab.count(css("#bar-1 [aria-pressed=true]")) == 0
+  expect tab.texts(css("#bar-1 [aria-pressed=true]")) == ["Echo"]
   expect tab.is_visible("Bar 1, Invert, crossed out")
 }
 

@@ -2,6 +2,7 @@
 import router
 import storage
 import extra/undo
+import ./rules/click { Renaming, click }
 import ./rules/hint { hint_for }
 import ./rules/night { Night }
 import ./rules/notes { Mark }
@@ -29,6 +30,9 @@ pub var history = undo.History<Sheet>.new()
 // The marks that the history leads up to. They're the sheet's until another tab changes it.
 var own_sheet: Sheet? = none
 
+// If the latest change was a click that took a name's place, the next click may put it back.
+var renaming: Renaming? = none
+
 var wants_hint = false
 pub live hint = if @wants_hint and not @is_solved { hint_for(@sheet, @puzzle.answer) } else { none }
 
@@ -52,6 +56,7 @@ fn notice_other_tab() {
 fn take_up_sheet() {
   @history.clear()
   @own_sheet = @sheet
+  @renaming = none
   @wants_hint = false
   stop_band()
 }
@@ -60,17 +65,26 @@ fn stop_band() {
   if playback.playing == :finale { playback.stop() }
 }
 
-pub fn write(place: Place, mark: Mark) {
-  if @is_solved or @sheet.is_printed(place) { return }
-  change(it => it.write(place, mark))
-  if mark == :yes and place.cell is :beat(voice, beat) { playback.strike(voice, beat) }
+pub fn cycle(place: Place) {
+  if is_locked(place) { return }
+  var latest = @renaming
+  change(it => latest = click(edit it, place, latest))
+  @renaming = latest
+  sound_hit(place)
 }
 
-// Once for yes, twice for no, and a third time to rub it out.
-pub fn cycle(place: Place) { write(place, @sheet.mark(place).next()) }
-
 pub fn toggle(place: Place, mark: Mark) {
-  write(place, if @sheet.mark(place) == mark { :blank } else { mark })
+  if is_locked(place) { return }
+  change(it => it.write(place, if it.mark(place) == mark { :blank } else { mark }))
+  sound_hit(place)
+}
+
+fn is_locked(place: Place) -> Bool { @is_solved or @sheet.is_printed(place) }
+
+fn sound_hit(place: Place) {
+  if @sheet.mark(place) == :yes and place.cell is :beat(voice, beat) {
+    playback.strike(voice, beat)
+  }
 }
 
 // The first press shows a hint, and the second acts on it.
@@ -111,6 +125,7 @@ fn change(make_change: fn(edit Sheet)) {
 
 fn save(changed: Sheet) {
   @wants_hint = false
+  if changed != @sheet { @renaming = none }
   (tonight, solves) = (@night, changed.spells_out(@puzzle.answer))
   @saved.change(it => it.record(tonight, changed, solves))
   @own_sheet = changed
