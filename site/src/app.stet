@@ -1,5 +1,6 @@
 import icons { Icon }
 import site
+import widgets/dialog
 import ./board/board { Board }
 import ./commands
 import ./dock { Dock }
@@ -19,6 +20,9 @@ with Speaker = WebAudio {}
 
 // There's no other way to make a sound, so these two's claims cover all that's heard.
 claim never uses Speaker.play except [playback.sound_beat, playback.strike]
+
+// Whichever button or key leads there, a night is started over only once the player has said so.
+claim before game.start_over() { dialog.confirm returned true }
 
 var shows_help = false
 

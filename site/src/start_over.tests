@@ -52,3 +52,59 @@ test "Back takes the question away, and neither night loses a mark" {
   tab.forward()
   expect not is_asking(tab) and tricks(tab, 1) == "x???"
 }
+
+// What may happen while it's asking, and whether that leaves the question standing.
+table Event        | keeps_question: Bool {
+  shortcuts        | true
+  other_night      | true
+  other_tab_marks  | false
+  marks_and_undoes | false
+  other_tab_clears | false
+  back             | false
+  reload           | false
+}
+
+fn Event.happen(self, tab: BrowserTab, other: BrowserTab) {
+  match self {
+    :shortcuts => for key in ["h", "h", "ctrl+z", "x"] { tab.press(key) }
+    :other_night => for target in ["Tuesday", trick(1, "invert")] { other.click(target) }
+    :other_tab_marks => other.click(beat(1, "dancer", 2))
+    :marks_and_undoes => for target in [beat(1, "dancer", 2), "Undo"] { other.click(target) }
+    :other_tab_clears => for target in ["Start over", "Rub them out"] { other.click(target) }
+    :back => tab.back()
+    :reload => tab.reload()
+  }
+}
+
+// Monday's, Tuesday's and Wednesday's, as a new visit finds them.
+fn saved_marks() -> List<List<Text>> {
+  ["monday", "tuesday", "wednesday"].map(day => marks_on(open_tab("/?week=1&day={day}")))
+}
+
+test "whatever happens meanwhile, it rubs out only the marks that it asked about" {
+  set_time_limit(120s)
+  event = Event.all[each(0..Event.all.size)]
+  (tab, other) = (open_tab("/?week=1&day=wednesday"), open_tab(monday))
+  blank = marks_on(other)
+  for target in [trick(1, "echo"), "Monday", trick(1, "echo"), "Start over"] { tab.click(target) }
+  event.happen(tab, other)
+  expect is_asking(tab) == event.keeps_question
+
+  before = saved_marks()
+  expect before[0][2] == if event == :other_tab_clears { "????" } else { "x???" }
+  expect before[2][2] == "x???"
+  if event.keeps_question {
+    tab.click("Rub them out")
+    expect saved_marks() == [blank, before[1], before[2]]
+  }
+}
+
+test "it spares marks that another tab made meanwhile, even if this one hadn't heard" {
+  (tab, other) = (open_tab(monday), open_tab(monday, browser: "phone"))
+  for it in [tab, other] { it.click(trick(1, "echo")) }
+  tab.click("Start over")
+  other.click(trick(2, "reverse"))
+  tab.store(:local, "progress", other.stored(:local, "progress"), is_heard: false)
+  tab.click("Rub them out")
+  expect not is_asking(tab) and marks_on(tab) == marks_on(other)
+}
