@@ -46,6 +46,7 @@ view Page() {
       <Dock/>
     </main>
     if @shows_help { <Help on.close={@shows_help = false}/> }
+    <dialog.ConfirmDialog/>
   </div>
 }
 

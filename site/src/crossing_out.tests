@@ -1,6 +1,6 @@
 import random
 import test_tabs { BrowserTab, open_tab, role }
-import ./player { Ear, beat, fill_bar, row, trick, tricks }
+import ./player { Ear, beat, fill_bar, marks_on, row, trick, tricks }
 import ./sound/speaker { Speaker }
 
 with test_tabs, Speaker = Ear {}
@@ -58,10 +58,6 @@ test "a first click that solves the night isn't taken back by a second" {
   fill_bar(tab, 2, "x..xxx.x", "x.xxx..x", "reverse")
   click_tricks(tab, ["echo", "echo"])
   expect tricks(tab, 1) == "x???" and tab.is_visible("Monday, solved")
-}
-
-fn marks_on(tab: BrowserTab) -> List<Text> {
-  [1, 2].flat_map(bar => [row(tab, bar, "dancer"), row(tab, bar, "broom"), tricks(tab, bar)])
 }
 
 test "whatever was clicked before, two clicks on a blank trick add its cross and nothing else" {

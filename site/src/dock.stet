@@ -29,7 +29,7 @@ pub view Dock() {
           label="Start over"
           icon={icons.eraser}
           disabled={game.is_untouched}
-          on.click={game.start_over()}
+          on.click={game.ask_to_start_over()}
         />
       </div>
     </div>

@@ -2,6 +2,7 @@
 import router
 import storage
 import extra/undo
+import widgets/dialog
 import ./rules/click { Renaming, click }
 import ./rules/hint { hint_for }
 import ./rules/night { Night }
@@ -58,6 +59,7 @@ fn take_up_sheet() {
   @own_sheet = @sheet
   @renaming = none
   @wants_hint = false
+  ask_to_start_over.stop()
   stop_band()
 }
 
@@ -100,6 +102,24 @@ pub fn advance_hint() {
 pub fn put_hint_away() { @wants_hint = false }
 
 pub fn is_hinted(place: Place) -> Bool { @hint is some(shown) and shown.points_at(place) }
+
+pub action ask_to_start_over() {
+  skip if running
+
+  asked_about = (@night, copy @sheet)
+  warning = if @is_solved { " The night's light will go out." } else { "" }
+  is_confirmed = await dialog.confirm(
+    "Start {@night.day.label} over?",
+    detail: "This rubs out all of your marks on this night.{warning}",
+    accept: "Rub them out",
+    decline: "Keep my marks",
+    is_destructive: true,
+  )
+
+  // Another tab may have saved marks that this one hasn't heard of yet.
+  @saved.read_again()
+  if is_confirmed and (@night, @sheet) == asked_about { start_over() }
+}
 
 pub fn start_over() {
   blank = Sheet(@puzzle.clues)

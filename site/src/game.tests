@@ -1,5 +1,5 @@
 import test_tabs { css, open_blank_tab, open_tab }
-import ./player { Ear, beat, row, solve_monday, trick }
+import ./player { Ear, beat, clear_night, row, solve_monday, trick }
 import ./sound/speaker { Speaker }
 
 with test_tabs, Speaker = Ear {}
@@ -41,7 +41,7 @@ test "Undo and Redo go a mark at a time, and Undo takes back Start over" {
   expect row(tab, 1, "dancer") == "Xx?X????"
   tab.click("Redo")
   expect tab.is_disabled("Redo")
-  tab.click("Start over")
+  clear_night(tab)
   expect row(tab, 1, "dancer") == "X??X????"
   tab.click("Undo")
   expect row(tab, 1, "dancer") == "Xx?X??x?"
@@ -78,7 +78,7 @@ test "the puzzle can be solved when the save is unreadable, or there's no room f
 test "Start over can be taken back after another tab has marked another night" {
   (one, other) = (open_tab("/?week=1&day=monday"), open_tab("/?week=1&day=tuesday"))
   one.click(beat(1, "dancer", 2))
-  one.click("Start over")
+  clear_night(one)
   other.click(trick(1, "echo"))
   expect one.is_enabled("Undo")
   one.click("Undo")
@@ -89,6 +89,6 @@ test "the band goes home when another tab starts the night over" {
   (one, other) = (open_tab("/"), open_tab("/"))
   solve_monday(one)
   expect one.count(css(".music")) == 1
-  other.click("Start over")
+  clear_night(other)
   expect one.count(css(".music")) == 0
 }

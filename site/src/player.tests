@@ -57,6 +57,16 @@ pub fn solve_monday(tab: BrowserTab) {
   fill_bar(tab, 2, "x..xxx.x", "x.xxx..x", "reverse")
 }
 
+pub fn clear_night(tab: BrowserTab) {
+  tab.click("Start over")
+  tab.click("Rub them out")
+}
+
+// The rows and the tricks of the first two bars.
+pub fn marks_on(tab: BrowserTab) -> List<Text> {
+  [1, 2].flat_map(bar => [row(tab, bar, "dancer"), row(tab, bar, "broom"), tricks(tab, bar)])
+}
+
 // Takes the speaker's place, so that a test can ask what was played.
 pub data Ear {}
 

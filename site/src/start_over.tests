@@ -1,5 +1,5 @@
 import test_tabs { BrowserTab, css, open_tab, role }
-import ./player { Ear, beat, row, solve_monday, trick, tricks }
+import ./player { Ear, beat, clear_night, marks_on, solve_monday, trick, tricks }
 import ./sound/speaker { Speaker }
 
 with test_tabs, Speaker = Ear {}
@@ -7,10 +7,6 @@ with test_tabs, Speaker = Ear {}
 const monday = "/?week=1&day=monday"
 
 fn is_asking(tab: BrowserTab) -> Bool { tab.count(css("dialog")) > 0 }
-
-fn marks_on(tab: BrowserTab) -> List<Text> {
-  [1, 2].flat_map(bar => [row(tab, bar, "dancer"), row(tab, bar, "broom"), tricks(tab, bar)])
-}
 
 test "a slip on Start over costs a solved night nothing, and Undo takes back one that's meant" {
   tab = open_tab(monday)
@@ -70,7 +66,7 @@ fn Event.happen(self, tab: BrowserTab, other: BrowserTab) {
     :other_night => for target in ["Tuesday", trick(1, "invert")] { other.click(target) }
     :other_tab_marks => other.click(beat(1, "dancer", 2))
     :marks_and_undoes => for target in [beat(1, "dancer", 2), "Undo"] { other.click(target) }
-    :other_tab_clears => for target in ["Start over", "Rub them out"] { other.click(target) }
+    :other_tab_clears => clear_night(other)
     :back => tab.back()
     :reload => tab.reload()
   }

@@ -1,6 +1,6 @@
 import random
 import test_tabs { BrowserTab, css, open_tab }
-import ./player { Ear, beat, solve_monday, trick }
+import ./player { Ear, beat, clear_night, solve_monday, trick }
 import ./sound/speaker { Speaker }
 
 with test_tabs, Speaker = Ear {}
@@ -16,7 +16,7 @@ fn make(move: Move, tab: BrowserTab) {
     :hint => tab.press("h")
     :undo => tab.press("ctrl+z")
     :redo => tab.press("ctrl+shift+z")
-    :start_over => if tab.is_enabled("Start over") { tab.click("Start over") }
+    :start_over => if tab.is_enabled("Start over") { clear_night(tab) }
   }
 }
 

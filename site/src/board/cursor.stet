@@ -13,7 +13,9 @@ const first_place = Place { bar: 0, cell: :beat(:dancer, 0) }
 // Each bar has a row for the dancer, one for the broom and one of tricks.
 const rows_in_bar = 3
 
-pub const marking_keys: List<shortcuts.Command<Mark>> = [
+// As a const, this would stop app.stet's claims, since the prover can't see that "backspace" is a
+// key.
+pub live marking_keys: List<shortcuts.Command<Mark>> = [
   shortcuts.Command { id: Mark.yes, label: "Mark a hit, or name a trick", keys: "x" },
   shortcuts.Command { id: Mark.no, label: "Mark a rest, or cross out a trick", keys: "." },
   shortcuts.Command { id: Mark.blank, label: "Rub out a mark", keys: "backspace" },
@@ -48,7 +50,7 @@ pub fn id_of(target: Place) -> HtmlName {
 }
 
 pub fn press(event: KeyEvent) {
-  if @listener.press(event, marking_keys) is some(mark) {
+  if @listener.press(event, @marking_keys) is some(mark) {
     if not event.repeat { game.toggle(@place, mark) }
   } else if not (event.alt or event.ctrl or event.meta) and destination(event.key) is some(next) {
     event.prevent_default()

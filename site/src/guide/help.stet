@@ -1,7 +1,7 @@
 // The rules of the puzzle, in a dialog.
 import widgets/dialog
 import widgets/shortcuts
-import ../board/cursor { marking_keys }
+import ../board/cursor
 import ../commands { page_keys }
 import ./trick_cards { TrickCards }
 
@@ -40,7 +40,7 @@ pub view Help(on.close) {
     <div class="wide-only">
       <h3>"Keys"</h3>
       <p>"The arrow keys move about the grid, and Space is a click."</p>
-      <shortcuts.Sheet commands={marking_keys}/>
+      <shortcuts.Sheet commands={cursor.marking_keys}/>
       <shortcuts.Sheet commands={page_keys}/>
     </div>
     <footer><button class="primary" on.click={on.close()}>"Back to the puzzle"</button></footer>

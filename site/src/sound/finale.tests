@@ -1,5 +1,5 @@
 import test_tabs { becomes_true, css, open_tab, wait }
-import ../player { Ear, beat, heard, listen, solve_monday }
+import ../player { Ear, beat, clear_night, heard, listen, solve_monday }
 import ./speaker { Speaker }
 
 with test_tabs, Speaker = Ear {}
@@ -43,7 +43,7 @@ test "taking back the last mark sends the band home" {
   tab = open_tab("/")
   solve_monday(tab)
   wait(2s)
-  tab.click(each("Undo", "Start over"))
+  if each(true, false) { tab.click("Undo") } else { clear_night(tab) }
   before = heard().size
   wait(2s)
   expect heard().size == before and tab.is_visible("Hint")
