@@ -1,5 +1,5 @@
-import test_tabs { css, open_tab }
-import ./player { Ear, trick, tricks }
+import test_tabs { BrowserTab, css, open_tab }
+import ./player { Ear, row, trick, tricks }
 import ./sound/speaker { Speaker }
 
 with test_tabs, Speaker = Ear {}
@@ -33,4 +33,49 @@ test "the heading leads to the night last marked, or else to the first" {
   tab.visit("/?week=1&day=monday")
   tab.click(css("h1 a"))
   expect tab.address() == "/?week=2&day=friday" and tricks(tab, 1) == "x???"
+}
+
+// What may stand for each part of an address, and what it names, if anything.
+const weeks: List<(Text, Int?)> = [
+  ("week=3", 3), ("week=03", 3), ("", none), ("week=", none), ("week=-3", none), ("week=3x", none),
+]
+
+const days: List<(Text, Text?)> = [
+  ("day=tuesday", "tuesday"),
+  ("day=TUESday", "tuesday"),
+  ("", "monday"),
+  ("day=", "monday"),
+  ("day=tue", none),
+]
+
+// The week, the day and the clues, without the player's marks.
+fn puzzle_in(tab: BrowserTab) -> List<Text> {
+  tab.texts(css(".weeks, main h2, .total")) + [1, 2].map(bar => row(tab, bar, "dancer"))
+}
+
+test "whatever is typed, the address becomes one that opens the same puzzle for anyone" {
+  set_time_limit(120s)
+  (tab, friend) =
+    (open_tab("/?week=2&day=monday"), open_tab("/?week=4&day=monday", browser: "phone"))
+  for it in [tab, friend] { it.click(trick(1, "echo")) }
+  (week_part, week) = weeks[each(0..weeks.size)]
+  for (day_part, day) in days {
+    tab.visit("/?{week_part}&{day_part}")
+    expect tab.address() == match (week, day) {
+      (some(number), some(name)) => "/?week={number}&day={name}"
+      else => "/?week=2&day=monday"
+    }
+
+    friend.visit(tab.address())
+    expect puzzle_in(friend) == puzzle_in(tab) and friend.address() == tab.address()
+  }
+}
+
+test "a tab stays on its night when another marks a different one, and its heading follows" {
+  (tab, other) = (open_tab("/"), open_tab("/?week=2&day=friday"))
+  before = puzzle_in(tab)
+  other.click(trick(1, "echo"))
+  if each(false, true) { tab.reload() }
+  expect puzzle_in(tab) == before and tab.address() == "/?week=1&day=monday"
+  expect tab.attribute(css("h1 a"), "href") == "?week=2&day=friday"
 }
