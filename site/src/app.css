@@ -28,6 +28,15 @@ h1 {
   line-height: 1.1;
 }
 
+h1 a {
+  color: inherit;
+  text-decoration: none;
+}
+
+h1 a:hover {
+  text-decoration: underline;
+}
+
 h1 em {
   color: var(--broom);
 }

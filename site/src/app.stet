@@ -7,6 +7,7 @@ import ./dock { Dock }
 import ./game
 import ./guide/help { Help }
 import ./guide/trick_cards { TrickCards }
+import ./rules/night { address_of }
 import ./story { chapter_for }
 import ./week_nav { WeekNav }
 import ./scene/scene { Scene }
@@ -29,7 +30,7 @@ var shows_help = false
 view Page() {
   <div class="page dark" on.keydown={commands.press(event)}>
     <header class="masthead">
-      <h1>"The Broom " <em>"Answers Back"</em></h1>
+      <h1><a href={address_of(game.progress.latest)}>"The Broom " <em>"Answers Back"</em></a></h1>
       <WeekNav/>
       <button aria-label="How to play" on.click={@shows_help = true}>
         <Icon name={icons.circle_question_mark}/>

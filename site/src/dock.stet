@@ -1,9 +1,9 @@
 // The strip that stays at the foot of the window, with the page's one message.
 import icons { Icon }
 import ./game
+import ./rules/night { address_of }
 import ./sound/controls { EncoreButton, ListenButton }
 import ./story { chapter_for }
-import ./week_nav { address_of }
 import ./words
 
 pub view Dock() {

@@ -5,7 +5,7 @@ import extra/undo
 import widgets/dialog
 import ./rules/click { Renaming, click }
 import ./rules/hint { hint_for }
-import ./rules/night { Night }
+import ./rules/night { Night, address_of }
 import ./rules/notes { Mark }
 import ./rules/progress { Progress }
 import ./rules/setter { puzzle_for }
@@ -16,9 +16,7 @@ live saved = storage.slot("progress", Progress {}, on.outside_change: notice_oth
 pub live progress = @saved.value
 
 // An address that names no night carries on from the last visit.
-var night_on_arrival = @progress.latest
-
-pub live night = night_in_address() else @night_on_arrival
+pub live night = Night.parse(address_part("week"), address_part("day")) else @progress.latest
 
 // This holds the answer, so it's private: nothing that draws or sounds can look at it.
 live puzzle = puzzle_for(@night)
@@ -37,8 +35,15 @@ var renaming: Renaming? = none
 var wants_hint = false
 pub live hint = if @wants_hint and not @is_solved { hint_for(@sheet, @puzzle.answer) } else { none }
 
-fn night_in_address() -> Night? {
-  Night.parse(try router.query("week"), try router.query("day"))
+fn address_part(name: Str) -> Text { router.query(name) else "" }
+
+// Once the address names the night, it opens the same puzzle for anyone, whatever is marked later.
+task name_night_in_address {
+  restart on router.url
+
+  if address_part("week") != "{@night.week}" or address_part("day") != @night.day.name {
+    router.replace(address_of(@night))
+  }
 }
 
 task begin_night {

@@ -1,9 +1,7 @@
 // The nights of the week, drawn as a row of windows. A solved night has its light on.
 import icons { Icon }
 import ./game
-import ./rules/night { Day, Night }
-
-pub fn address_of(night: Night) -> Href { "?week={night.week}&day={night.day.name}" }
+import ./rules/night { Day, Night, address_of }
 
 pub view WeekNav() {
   live week = game.night.week

@@ -18,9 +18,18 @@ pub type Week = Int where it >= 1
 
 pub data Night { week: Week = 1, day: Day = :monday }
 
-// Reads a night from the two parts of its address.
+pub fn address_of(night: Night) -> Href { "?week={night.week}&day={night.day.name}" }
+
+// Reads a night from the two parts of its address. With no day, it's the week's Monday.
 pub fn Night.parse(week: Str, day: Str) -> Night? {
-  Night { week: try Week.of(try week.to_int()), day: try Day.from_name(day) }
+  Night {
+    week: try Week.of(try week.to_int()),
+    day: if day.is_empty() { :monday } else { try Day.from_name(day.lower_ascii()) },
+  }
+}
+
+test "the parts of a night's address are read as that night" (night: Night) {
+  expect Night.parse("{night.week}", night.day.name) == night
 }
 
 pub fn Night.weeks_later(self, count: Int) -> Night? {
