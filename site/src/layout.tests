@@ -1,4 +1,4 @@
-import test_tabs { BrowserTab, css, open_tab, wait }
+import test_tabs { BoundingBox, BrowserTab, css, open_tab, wait }
 import ./player { Ear, beat, solve_monday }
 import ./sound/speaker { Speaker }
 
@@ -36,6 +36,30 @@ test "a hint scrolls its bar clear of the dock" {
   wait(1s)
   hinted = tab.bounding_box(css(".hinted"))
   expect 0.0 < hinted.y < tab.bounding_box(css(".dock")).y - hinted.height
+}
+
+fn is_inside(box: BoundingBox, width: Int, height: Int) -> Bool {
+  0.0 <= box.x <= F64(width) - box.width and 0.0 <= box.y <= F64(height) - box.height
+}
+
+test "on a phone, either way up, each hint is in view with the whole of its bar" {
+  set_time_limit(240s)
+  (width, height) = each((667, 320), (360, 640))
+  tab = open_tab("/?week=1&day=sunday")
+  tab.resize(width, height)
+  while tab.is_visible("Hint") {
+    tab.press("h")
+    bar = tab.texts(css(".hint b"))[0][4..5]
+    hint = tab.bounding_boxes(css(".hint, .message button, .hint-button"))
+    clues = tab.bounding_boxes(css("#bar-{bar} :is(.beats, .total, .tricks)"))
+    dock = tab.bounding_box(css(".dock"))
+    expect (hint + clues).all(box => is_inside(box, width, height))
+    expect not clues.any(box => box.overlaps(dock))
+    expect not hint[1..].any(button => button.overlaps(hint[0]))
+    tab.press("h")
+  }
+
+  expect tab.is_visible("Sunday, solved")
 }
 
 test "the next night begins at the top of the page" {
