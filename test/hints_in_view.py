@@ -1,0 +1,103 @@
+#!/usr/bin/env -S python3 -B
+"""Follows a Sunday's hints on screens of many sizes, and looks for anything that's out of view.
+
+The first Sunday has the most bars, and a hint that's within a letter of the longest that's possible.
+"""
+
+from browser import expect, open_tab
+
+# README.md's two smallest screens, then other phones, and the widths on either side of each change of
+# layout at those two heights.
+SMALLEST = [(667, 320), (360, 640)]
+LARGER = [(844, 390), (720, 320), (721, 320), (1040, 320), (1280, 320), (1280, 481)]
+LARGER += [(600, 640), (601, 640), (720, 640), (721, 640)]
+
+SUNDAY = "?week=1&day=sunday"
+
+# Only the hints that suppose something have this many letters.
+LONG = 150
+
+SETTLE = "() => new Promise(done => requestAnimationFrame(() => requestAnimationFrame(done)))"
+
+# A part is in view if it's inside the window, and nothing is over the middle of any of its edges.
+# The dock hides whatever is level with it.
+OUT_OF_VIEW = """() => {
+    const words = document.querySelector(".hint"), dock = document.querySelector(".dock")
+    const bar = document.querySelector("#bar-" + words.textContent.match(/\\d+/))
+    const parts = [...bar.querySelectorAll(".beat, .total, .trick"), words, ...dock.querySelectorAll("button")]
+    return parts.filter(part => {
+        const { left, top, right, bottom } = part.getBoundingClientRect()
+        const x = (left + right) / 2, y = (top + bottom) / 2
+        const edges = [[left + 1, y], [right - 1, y], [x, top + 1], [x, bottom - 1]]
+        const floor = dock.contains(part) ? innerHeight : dock.getBoundingClientRect().top
+        return left < 0 || top < 0 || right > innerWidth || bottom > floor
+            || !(part.disabled || edges.every(it => part.contains(document.elementFromPoint(...it))))
+    }).map(part => part.id || part.ariaLabel || part.textContent)
+}"""
+
+
+def press_hint(tab):
+    tab.run("() => document.querySelector('.hint-button').click()")
+
+
+def check_hint(tab, where):
+    tab.run(SETTLE)
+    expect(f"out of view {where}, for {tab.texts('.hint')}", tab.run(OUT_OF_VIEW), [])
+
+
+def ask_from(tab, share):
+    """Asks for a hint with the page scrolled this share of the way down."""
+    tab.run("it => scrollTo(0, it * (document.body.scrollHeight - innerHeight))", share)
+    press_hint(tab)
+
+
+def check_steps(tab, where, least_letters):
+    """Each hint of at least this length is asked for from both ends of the page."""
+    tab.visit(SUNDAY)
+    while tab.texts(".hint-button"):
+        press_hint(tab)
+        if len(tab.texts(".hint")[0]) >= least_letters:
+            for share in [0, 1]:
+                tab.run("() => document.querySelector('.message button').click()")
+                ask_from(tab, share)
+                check_hint(tab, where)
+        press_hint(tab)
+
+
+def check_mistakes(tab, where):
+    """At least one of two names is wrong, so every bar gets a hint."""
+    tab.visit(SUNDAY)
+    for bar in range(1, 7):
+        for trick in ["echo", "reverse"]:
+            tab.click(f"#trick-{bar}-{trick}")
+            ask_from(tab, bar % 2)
+            check_hint(tab, where)
+            tab.click("[aria-label=Undo]")
+
+
+def check_staying(tab, where):
+    """A hint stays in view as the phone is turned, and as the focus goes to each of its buttons."""
+    tab.visit(SUNDAY)
+    while len("".join(tab.texts(".hint"))) < LONG:
+        press_hint(tab)
+    for width, height in SMALLEST * 2:
+        tab.resize(width, height)
+        check_hint(tab, f"once turned to {width} by {height} {where}")
+        for button in [".hint-button", ".message button"] * 3:
+            tab.run("it => document.querySelector(it).focus()", button)
+        check_hint(tab, f"with the focus on its buttons at {width} by {height} {where}")
+
+
+with open_tab() as tab:
+    # Buttons are larger under a finger.
+    for has_touch, pointer in [(False, "with a mouse"), (True, "by touch")]:
+        tab.call("Emulation.setTouchEmulationEnabled", enabled=has_touch)
+        for width, height in SMALLEST:
+            tab.resize(width, height)
+            check_steps(tab, f"at {width} by {height} {pointer}", 0 if has_touch else LONG)
+            check_mistakes(tab, f"at {width} by {height} {pointer}")
+        check_staying(tab, pointer)
+
+    for width, height in LARGER:
+        tab.resize(width, height)
+        check_steps(tab, f"at {width} by {height} by touch", LONG)
