@@ -44,7 +44,16 @@ body {
 
 /* Whatever is scrolled to has to clear the dock at the foot of the window. */
 html {
-  scroll-padding: 1rem 0 10rem;
+  --dock-room: 10rem;
+
+  scroll-padding: 1rem 0 var(--dock-room);
+}
+
+/* On an upright phone, the dock is much taller when it holds a long hint. */
+@media (max-width: 600px) and (orientation: portrait) {
+  html {
+    --dock-room: 18rem;
+  }
 }
 
 button {

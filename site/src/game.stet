@@ -96,12 +96,14 @@ fn sound_hit(place: Place) {
 
 // The first press shows a hint, and the second acts on it.
 pub fn advance_hint() {
-  if @hint is some(shown) {
-    change(it => shown.follow(edit it))
-  } else {
-    @wants_hint = true
-    if @hint is some(shown) { Window.scroll_into_view("bar-{shown.bar() + 1}") }
-  }
+  if @hint is some(shown) { change(it => shown.follow(edit it)) } else { @wants_hint = true }
+}
+
+// Turning a phone moves the bar. The height is left out, since a phone changes it as it's scrolled.
+task bring_hint_into_view {
+  restart on @hint, Window.size().0
+
+  if @hint is some(shown) { Window.scroll_into_view("bar-{shown.bar() + 1}") }
 }
 
 pub fn put_hint_away() { @wants_hint = false }

@@ -17,7 +17,14 @@
     / var(--side) minmax(0, 1fr) var(--total) 13rem;
 }
 
-@media (max-width: 720px) {
+/* A phone that's turned sideways has room to show a hint's bar, but not always its ribbon too. */
+@media not (max-width: 600px) {
+  .bar:not(:last-child) {
+    scroll-margin-bottom: calc(-1 * var(--ribbon));
+  }
+}
+
+@media (max-width: 600px) {
   .bar {
     --side: 2.1rem;
     --total: 2.1rem;

@@ -187,7 +187,7 @@
   text-decoration: underline wavy 1px;
 }
 
-@media (max-width: 720px) {
+@media (max-width: 600px) {
   .beat {
     aspect-ratio: 1 / 1.12;
   }

@@ -76,8 +76,8 @@
   stroke-linecap: round;
 }
 
-/* On a phone, the tricks go in a row below the reply, and the ribbon runs behind them. */
-@media (max-width: 720px) {
+/* On an upright phone, the tricks go in a row below the reply, and the ribbon runs behind them. */
+@media (max-width: 600px) {
   .tricks {
     z-index: 1;
     grid-area: 4 / 1 / 5 / -1;
