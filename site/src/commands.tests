@@ -1,5 +1,5 @@
-import test_tabs { css, open_tab }
-import ./player { Ear, beat, row, solve_monday, trick }
+import test_tabs { css, open_tab, wait }
+import ./player { Ear, beat, heard, row, solve_monday, trick }
 import ./sound/speaker { Speaker }
 
 with test_tabs, Speaker = Ear {}
@@ -83,4 +83,16 @@ test "a key that's held down acts once" {
   }
 
   expect row(tab, 1, "dancer") == "X??X??x?" and tab.is_visible("Fill it in")
+}
+
+test "M mutes the cards in How to play, and H leaves the puzzle alone" {
+  tab = open_tab("/")
+  tab.click("How to play")
+  tab.press("m")
+  tab.click(css("dialog .trick-card.echo"))
+  wait(10s)
+  expect heard().is_empty()
+  tab.press("h")
+  tab.click("Back to the puzzle")
+  expect tab.attribute("Mute", "aria-pressed") == "true" and tab.count(css(".hint, .hinted")) == 0
 }
