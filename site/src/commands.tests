@@ -96,3 +96,25 @@ test "M mutes the cards in How to play, and H leaves the puzzle alone" {
   tab.click("Back to the puzzle")
   expect tab.attribute("Mute", "aria-pressed") == "true" and tab.count(css(".hint, .hinted")) == 0
 }
+
+test "wherever the focus is in How to play, M mutes and unmutes, and no other key does anything" {
+  set_time_limit(120s)
+  tab = open_tab("/?week=1&day=monday")
+  for target in [beat(1, "dancer", 2), beat(1, "dancer", 7), "Undo"] { tab.click(target) }
+  before = tab.screen()
+  tab.click("How to play")
+  tab.focus(css(each("dialog h2", "dialog .trick-card.invert", "dialog footer button")))
+  listed = page_keys.map(it => Text(it.keys)) + ["x", ".", "backspace"]
+  for keys in listed {
+    for is_first in [true, false] {
+      tab.press(keys.replace("mod", "ctrl"))
+      is_muted = tab.count(css(".options [aria-pressed=true]", text: "Mute")) == 1
+      expect is_muted == (keys == "m" and is_first)
+      expect row(tab, 1, "dancer") == "Xx?X????" and tab.count(css(".hinted")) == 0
+      expect tab.texts(css(".listen")) == ["Listen"]
+    }
+  }
+
+  tab.click("Back to the puzzle")
+  expect tab.screen() == before
+}
