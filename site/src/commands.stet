@@ -15,8 +15,13 @@ pub const page_keys: List<Command<Action>> = [
 
 var listener = shortcuts.Listener()
 
-pub fn press(event: KeyEvent) {
-  chosen = @listener.press(event, page_keys) else return
+pub fn press(event: KeyEvent) { run_one_of(page_keys, event) }
+
+// How to play covers the puzzle, but its cards make sound.
+pub fn press_in_help(event: KeyEvent) { run_one_of(page_keys.filter(it => it.id == :mute), event) }
+
+fn run_one_of(commands: [Command<Action>], event: KeyEvent) {
+  chosen = @listener.press(event, commands) else return
 
   // A key that's held down would otherwise run through every hint, and solve the puzzle.
   if event.repeat and chosen is not (:undo | :redo) { return }
