@@ -104,3 +104,17 @@ test "it spares marks that another tab made meanwhile, even if this one hadn't h
   tab.click("Rub them out")
   expect not is_asking(tab) and marks_on(tab) == marks_on(other)
 }
+
+test "it keeps or rubs out marks as it's told to, even if there was no room to save them" {
+  tab = open_tab(monday)
+  if each(false, true) { tab.click(trick(1, "invert")) }
+  tab.set_storage_full(true)
+  tab.click(trick(1, "echo"))
+  tab.click("Start over")
+  tab.click("Keep my marks")
+  expect tricks(tab, 1) == "x???"
+  clear_night(tab)
+  expect tricks(tab, 1) == "????"
+  tab.click("Undo")
+  expect tricks(tab, 1) == "x???"
+}
