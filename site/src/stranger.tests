@@ -96,3 +96,29 @@ test "what's on the screen has one answer, and the page accepts it" {
 
   expect tab.has_text(role(:status), "Solved!")
 }
+
+test "a screen reader is told of every clue that's drawn" {
+  set_time_limit(120s)
+  tab = open_tab(each("/?week=1&day=monday", "/?week=1&day=sunday", "/?week=40&day=friday"))
+  spoken_bars = tab.screen().split_text("[Listen to bar ").map(it => Text(it))
+  for number in 1..=tab.count(css(".bar")) {
+    (bar, spoken) = (look_at_bar(tab, number), spoken_bars[number])
+    for (voice, noun, seen) in [("dancer", "tap", bar.dancer), ("broom", "knock", bar.broom)] {
+      for at in 0..8 {
+        expect spoken.contains("{voice}, beat {at + 1}: known {noun}") == (seen.marks[at] == 'X')
+      }
+
+      if seen.total is some(total) { expect spoken.contains("{total} {noun}s") }
+    }
+
+    expect spoken.contains("({floor_in_words(bar.sparks)})")
+    half = if bar.lends_from == 0 { "first" } else { "second" }
+    expect spoken.contains("opens with the {half} half") == (number < tab.count(css(".bar")))
+  }
+}
+
+fn floor_in_words(sparks: Text?) -> Text {
+  drawn = sparks else return "A rug hides the sparks"
+  beats = List.filled_by(8, at => at).filter(at => drawn[at] == 'x').map(at => "{at + 1}")
+  if beats.is_empty() { "No sparks" } else { "Sparks on beats: {beats.join(", ")}" }
+}
