@@ -1,15 +1,15 @@
 #!/usr/bin/env -S python3 -B
 """Follows a Sunday's hints on screens of many sizes, and looks for anything that's out of view.
 
-The first Sunday has the most bars, and a hint that's within a letter of the longest that's possible.
+The first Sunday has the most bars, and a hint within a letter of the longest that's possible.
 """
 
 from browser import expect, open_tab
 
-# README.md's two smallest screens, then other phones, and the widths on either side of each change of
-# layout at those two heights.
+# README.md's two smallest screens. Then a larger phone, and low screens of the widths at which the
+# layout changes.
 SMALLEST = [(667, 320), (360, 640)]
-LARGER = [(844, 390), (720, 320), (721, 320), (1040, 320), (1280, 320), (1280, 481)]
+LARGER = [(844, 390), (720, 320), (721, 320), (1040, 320), (1041, 320), (1280, 320)]
 LARGER += [(600, 640), (601, 640), (720, 640), (721, 640)]
 
 SUNDAY = "?week=1&day=sunday"
@@ -24,14 +24,15 @@ SETTLE = "() => new Promise(done => requestAnimationFrame(() => requestAnimation
 OUT_OF_VIEW = """() => {
     const words = document.querySelector(".hint"), dock = document.querySelector(".dock")
     const bar = document.querySelector("#bar-" + words.textContent.match(/\\d+/))
-    const parts = [...bar.querySelectorAll(".beat, .total, .trick"), words, ...dock.querySelectorAll("button")]
-    return parts.filter(part => {
+    const clues = bar.querySelectorAll(".beat, .total, .trick")
+    return [...clues, words, ...dock.querySelectorAll("button")].filter(part => {
         const { left, top, right, bottom } = part.getBoundingClientRect()
         const x = (left + right) / 2, y = (top + bottom) / 2
         const edges = [[left + 1, y], [right - 1, y], [x, top + 1], [x, bottom - 1]]
         const floor = dock.contains(part) ? innerHeight : dock.getBoundingClientRect().top
+        const isCovered = edges.some(it => !part.contains(document.elementFromPoint(...it)))
         return left < 0 || top < 0 || right > innerWidth || bottom > floor
-            || !(part.disabled || edges.every(it => part.contains(document.elementFromPoint(...it))))
+            || (isCovered && !part.disabled)
     }).map(part => part.id || part.ariaLabel || part.textContent)
 }"""
 

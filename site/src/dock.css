@@ -13,7 +13,7 @@
   box-shadow: 0 1rem 0 0 var(--night), 0 0 16px 4px var(--night);
 }
 
-/* Its own buttons can't clear it, so the page mustn't scroll a hint's bar away as they're focused. */
+/* Its own buttons can never clear it. Without this, focusing one scrolls a hint's bar away. */
 .dock :global(:is(button, a)) {
   scroll-margin: var(--dock-room) 0 calc(-1 * var(--dock-room));
 }

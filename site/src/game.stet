@@ -128,6 +128,7 @@ pub action ask_to_start_over() {
   if is_confirmed and (@night, @sheet) == asked_about { start_over() }
 }
 
+// This is public for the claim in app.stet, that it's only called after a yes.
 pub fn start_over() {
   blank = Sheet(@puzzle.clues)
   change(it => it = blank)

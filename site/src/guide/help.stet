@@ -6,7 +6,12 @@ import ../commands { page_keys }
 import ./trick_cards { TrickCards }
 
 pub view Help(on.close) {
-  <dialog.Dialog class="help" aria-label="How to play" on.close={on.close()} on.keydown={commands.press_in_help(event)}>
+  <dialog.Dialog
+    class="help"
+    aria-label="How to play"
+    on.close={on.close()}
+    on.keydown={commands.press_in_help(event)}
+  >
     <h2 tabindex="-1" autofocus>"How to play"</h2>
     <p>
       "Each bar has eight beats. The dancer " <b class="dancer">"taps"</b>
