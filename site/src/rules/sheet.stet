@@ -100,6 +100,11 @@ pub fn Sheet.twin(self, place: Place) -> Place? {
   }
 }
 
+// Both ends of a borrowed beat are one mark, which goes by its place in the reply.
+pub fn Sheet.first_end(self, place: Place) -> Place {
+  if @twin(place) is some(twin) and twin.bar < place.bar { twin } else { place }
+}
+
 // Whether two beats are a borrowed pair, or are the ends of a thread of the trick that's named.
 pub fn Sheet.are_tied(self, one: Place, other: Place) -> Bool {
   if one.bar != other.bar { return @twin(one) == other }

@@ -1,0 +1,57 @@
+// The player's work on a night: the marks in ink, and any try in pencil. A try goes by the clues
+// and the marks alone.
+import ./notes { Mark }
+import ./sheet { Place, Sheet }
+
+// `ink` is the sheet as it was when the try was opened. `pencil` has the first end of each mark
+// that has been made since, from the oldest to the newest.
+data Trial { ink: Sheet, pencil: List<Place> = [] }
+
+// `sheet` has the ink and the pencil together.
+pub type Work { pub readonly sheet: Sheet, trial: Trial? = none }
+
+// All of the sheet's marks are in ink.
+pub fn Work.new(take sheet: Sheet) -> Work { Work { sheet } }
+
+pub fn Work.is_trying(self) -> Bool { @trial is not none }
+
+pub fn Work.ink(self) -> read Sheet {
+  if @trial is some(trial) { trial.ink } else { @sheet }
+}
+
+// From the oldest to the newest.
+pub fn Work.pencil(self) -> List<Place> {
+  if @trial is some(trial) { trial.pencil } else { [] }
+}
+
+pub fn Work.is_in_pencil(self, place: Place) -> Bool { @sheet.mark(place) != @ink().mark(place) }
+
+pub fn Work.is_guess(self, place: Place) -> Bool { @pencil().first() == @sheet.first_end(place) }
+
+// Whether a try is open, and ink keeps its pencil from this place.
+pub fn Work.refuses(self, place: Place) -> Bool {
+  trial = @trial else return false
+  trial.ink.mark(place) != :blank
+    or (place.cell is :trick(_) and trial.ink.notes[place.bar].named is not none)
+}
+
+pub fn Work.open_try(edit self) {
+  if not @is_trying() { @trial = Trial { ink: @sheet } }
+}
+
+// The mark is in pencil if a try is open, and otherwise in ink.
+pub fn Work.write(edit self, place: Place, mark: Mark) {
+  require place.bar < @sheet.clues.size
+
+  if @refuses(place) { return }
+  @sheet.write(place, mark)
+  if edit @trial is some(trial) {
+    trial.pencil.retain(it => @sheet.mark(it) != :blank)
+    end = @sheet.first_end(place)
+    if mark != :blank and not trial.pencil.has(end) { trial.pencil.push(end) }
+  }
+}
+
+pub fn Work.ink_in(edit self) { @trial = none }
+
+pub fn Work.drop_try(edit self) { self = Work(@ink()) }
