@@ -10,6 +10,7 @@ import ./rules/notes { Mark }
 import ./rules/progress { Progress }
 import ./rules/setter { puzzle_for }
 import ./rules/sheet { Place, Sheet }
+import ./rules/work { Work }
 import ./sound/playback
 
 live saved = storage.slot("progress", Progress {}, on.outside_change: notice_other_tab())
@@ -20,14 +21,15 @@ pub live night = Night.parse(address_part("week"), address_part("day")) else @pr
 
 // This holds the answer, so it's private: nothing that draws or sounds can look at it.
 live puzzle = puzzle_for(@night)
-pub live sheet = @progress.of_night(@night).restore(@puzzle.clues)
+pub live work = @progress.of_night(@night).restore(@puzzle.clues)
+pub live sheet = @work.sheet
 pub live is_solved = @sheet.spells_out(@puzzle.answer)
-pub live is_untouched = @sheet == Sheet(@puzzle.clues)
+pub live is_untouched = @work == Work(Sheet(@puzzle.clues))
 
-pub var history = undo.History<Sheet>.new()
+pub var history = undo.History<Work>.new()
 
-// The marks that the history leads up to. They're the sheet's until another tab changes it.
-var own_sheet: Sheet? = none
+// What the history leads up to. It's the same as `work` until another tab changes that.
+var own_work: Work? = none
 
 // If the latest change was a click that took a name's place, the next click may put it back.
 var renaming: Renaming? = none
@@ -50,18 +52,18 @@ task begin_night {
   restart on @night
 
   playback.stop()
-  take_up_sheet()
+  take_up_work()
 }
 
 // Every night is in the one slot, so another tab's save may have nothing to do with tonight.
 fn notice_other_tab() {
-  if @own_sheet != @sheet { take_up_sheet() }
+  if @own_work != @work { take_up_work() }
 }
 
 // Carries on from marks that this tab didn't just make, which Undo would erase.
-fn take_up_sheet() {
+fn take_up_work() {
   @history.clear()
-  @own_sheet = @sheet
+  @own_work = @work
   @renaming = none
   @wants_hint = false
   ask_to_start_over.stop()
@@ -82,7 +84,7 @@ pub fn cycle(place: Place) {
 
 pub fn toggle(place: Place, mark: Mark) {
   if is_locked(place) { return }
-  change(it => it.write(place, if it.mark(place) == mark { :blank } else { mark }))
+  change(it => it.write(place, if it.sheet.mark(place) == mark { :blank } else { mark }))
   sound_hit(place)
 }
 
@@ -96,7 +98,13 @@ fn sound_hit(place: Place) {
 
 // The first press shows a hint, and the second acts on it.
 pub fn advance_hint() {
-  if @hint is some(shown) { change(it => shown.follow(edit it)) } else { @wants_hint = true }
+  if @hint is some(shown) {
+    var followed = copy @sheet
+    shown.follow(edit followed)
+    change(it => it = Work(followed))
+  } else {
+    @wants_hint = true
+  }
 }
 
 // Turning a phone moves the bar. The height is left out, since a phone changes it as it's scrolled.
@@ -113,7 +121,7 @@ pub fn is_hinted(place: Place) -> Bool { @hint is some(shown) and shown.points_a
 pub action ask_to_start_over() {
   skip if running
 
-  asked_about = (@night, copy @sheet)
+  asked_about = (@night, copy @work)
   warning = if @is_solved { " The night's light will go out." } else { "" }
   is_confirmed = await dialog.confirm(
     "Start {@night.day.label} over?",
@@ -125,37 +133,37 @@ pub action ask_to_start_over() {
 
   // Another tab may have saved marks that this one hasn't heard of yet.
   @saved.read_again()
-  if is_confirmed and (@night, @sheet) == asked_about { start_over() }
+  if is_confirmed and (@night, @work) == asked_about { start_over() }
 }
 
 // This is public for the claim in app.stet, that it's only called after a yes.
 pub fn start_over() {
-  blank = Sheet(@puzzle.clues)
+  blank = Work(Sheet(@puzzle.clues))
   change(it => it = blank)
 }
 
 pub fn step_back() {
-  var earlier = copy @sheet
+  var earlier = copy @work
   if @history.undo(edit earlier) { save(earlier) }
 }
 
 pub fn step_forward() {
-  var later = copy @sheet
+  var later = copy @work
   if @history.redo(edit later) { save(later) }
 }
 
 // Each change is one step for Undo.
-fn change(make_change: fn(edit Sheet)) {
-  var changed = copy @sheet
+fn change(make_change: fn(edit Work)) {
+  var changed = copy @work
   @history.change(edit changed, make_change)
   save(changed)
 }
 
-fn save(changed: Sheet) {
+fn save(changed: Work) {
   @wants_hint = false
-  if changed != @sheet { @renaming = none }
-  (tonight, solves) = (@night, changed.spells_out(@puzzle.answer))
+  if changed != @work { @renaming = none }
+  (tonight, solves) = (@night, changed.sheet.spells_out(@puzzle.answer))
   @saved.change(it => it.record(tonight, changed, solves))
-  @own_sheet = changed
+  @own_work = changed
   if solves { playback.play(:finale) } else { stop_band() }
 }

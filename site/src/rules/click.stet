@@ -1,50 +1,55 @@
-// What a click on a beat or a trick does to the sheet.
+// What a click on a beat or a trick does to the player's work.
 import ./notes { Mark }
-import ./sheet { Place, Sheet }
+import ./sheet { Place }
 import ./trick { Trick }
+import ./work { Work }
 
-// A click named the trick at `place`, and so rubbed out the name that its bar had.
-pub data Renaming { place: Place, old_name: Trick }
+// A click named the trick at `place`, and so rubbed out the name that its bar had. If that was in
+// pencil, `rank` is how many pencil marks were older.
+pub data Renaming { place: Place, old_name: Trick, rank: Size? }
 
 // Once for yes, twice for no, and a third time to rub it out. A trick is named on its way to being
 // crossed out, so the click that crosses it out puts the old name back. `previous` is what the last
 // click returned, if nothing has changed since.
-pub fn click(edit sheet: Sheet, place: Place, previous: Renaming?) -> Renaming? {
-  require place.bar < sheet.clues.size
+pub fn click(edit work: Work, place: Place, previous: Renaming?) -> Renaming? {
+  require place.bar < work.sheet.clues.size
 
-  (mark, old_name) = (sheet.mark(place).next(), sheet.notes[place.bar].named)
-  sheet.write(place, mark)
-  if mark == :no and previous is some(renaming) and renaming.place == place {
-    sheet.write(Place { bar: place.bar, cell: :trick(renaming.old_name) }, :yes)
+  mark = work.sheet.mark(place).next()
+  renaming = if mark == :yes { renaming_by(work, place) } else { none }
+  work.write(place, mark)
+  if mark == :no and previous is some(earlier) and earlier.place == place {
+    old_place = Place { bar: place.bar, cell: :trick(earlier.old_name) }
+    work.write(old_place, :yes)
+    if earlier.rank is some(rank) { work.backdate(old_place, rank) }
   }
 
-  if mark == :yes and place.cell is :trick(_) {
-    Renaming { place, old_name: try old_name }
-  } else {
-    none
-  }
+  renaming
 }
 
-pub proof fn two_clicks_only_cross_out(
-  before: Sheet,
-  bar: Size,
-  trick: Trick,
-  previous: Renaming?,
-) {
-  require bar < before.clues.size and before.mark(Place { bar, cell: :trick(trick) }) == :blank
+fn renaming_by(work: Work, place: Place) -> Renaming? {
+  if place.cell is not :trick(_) { return none }
+  old_name = try work.sheet.notes[place.bar].named
+  rank = work.pencil().find(Place { bar: place.bar, cell: :trick(old_name) })
+  Renaming { place, old_name, rank }
+}
 
+pub proof fn two_clicks_only_cross_out(before: Work, bar: Size, trick: Trick, previous: Renaming?) {
   spec place = Place { bar, cell: :trick(trick) }
+
+  require bar < before.sheet.clues.size
+  require before.sheet.mark(place) == :blank and not before.refuses(place)
+
   claim every other: Place {
-    if other.bar < before.clues.size {
-      clicked_twice(before, place, previous).mark(other)
-        == if other == place { Mark.no } else { before.mark(other) }
+    if other.bar < before.sheet.clues.size {
+      clicked_twice(before, place, previous).sheet.mark(other)
+        == if other == place { Mark.no } else { before.sheet.mark(other) }
     }
   }
 }
 
-spec fn clicked_twice(before: Sheet, place: Place, previous: Renaming?) -> Sheet {
-  var sheet = before
-  renaming = click(edit sheet, place, previous)
-  _ = click(edit sheet, place, renaming)
-  sheet
+spec fn clicked_twice(before: Work, place: Place, previous: Renaming?) -> Work {
+  var work = before
+  renaming = click(edit work, place, previous)
+  _ = click(edit work, place, renaming)
+  work
 }

@@ -15,14 +15,29 @@ test "any marks come back as they were saved" (marks: List<(BarNumber, Cell, Mar
   var sheet = Sheet(three_bars)
   for (bar, cell, mark) in marks { sheet.write(Place { bar, cell }, mark) }
   var progress = Progress {}
-  progress.record(night, sheet, false)
+  progress.record(night, Work(sheet), false)
 
   read_back = json.decode<Progress>(json.encode(progress))
-  expect read_back.of_night(night).restore(three_bars) == sheet
+  expect read_back.of_night(night).restore(three_bars) == Work(sheet)
+}
+
+test "any try comes back as it was saved, with its ages" (
+  ink: List<(BarNumber, Cell, Mark)>,
+  pencil: List<(BarNumber, Cell, Mark)>,
+) {
+  var work = Work(Sheet(three_bars))
+  for (bar, cell, mark) in ink { work.write(Place { bar, cell }, mark) }
+  work.open_try()
+  for (bar, cell, mark) in pencil { work.write(Place { bar, cell }, mark) }
+  var progress = Progress {}
+  progress.record(Night {}, work, false)
+
+  read_back = json.decode<Progress>(json.encode(progress))
+  expect read_back.of_night(Night {}).restore(three_bars) == work
 }
 
 test "a damaged save keeps the known hits" (saved: SavedNight) {
-  expect saved.restore(three_bars).notes[0].line(:broom).hits.has(5)
+  expect saved.restore(three_bars).sheet.notes[0].line(:broom).hits.has(5)
 }
 
 // Saving and restoring could change together, and then only an old save would show it.
@@ -38,5 +53,19 @@ test "a save from the first release still puts each mark in its place" {
   first.write(:trick(:stretch), :no)
   second.write(:trick(:echo), :no)
   second.write(:trick(:invert), :yes)
-  expect saved.restore(three_bars).notes == [first, second, notes_of("??x?????", "????????")]
+  work = saved.restore(three_bars)
+  expect work.sheet.notes == [first, second, notes_of("??x?????", "????????")]
+  expect not work.is_trying() and json.encode(progress) == text
+}
+
+test "a try that was saved by the first release with a pencil still opens as it was" {
+  text = `{"nights":{"1 monday":{"bars":["?x"],"is_solved":false,"pencil":[`
+    + `{"bar":1,"cell":17,"is_yes":false},{"bar":0,"cell":12,"is_yes":true}]}}}`
+  saved = json.decode<Progress>(text).of_night(Night {})
+  work = saved.restore(three_bars)
+  (cross, knock) =
+    (Place { bar: 1, cell: :trick(:reverse) }, Place { bar: 0, cell: :beat(:broom, 4) })
+  expect work.pencil() == [cross, knock] and work.sheet.mark(cross) == :no
+  expect work.ink().notes[0] == notes_of("?x??????", "x????x??")
+  expect work.sheet.notes[0] == notes_of("?x??????", "x???xx??")
 }

@@ -52,6 +52,13 @@ pub fn Work.write(edit self, place: Place, mark: Mark) {
   }
 }
 
+// Moves a pencil mark back to where it once stood among the others.
+pub fn Work.backdate(edit self, place: Place, rank: Size) {
+  if edit @trial is some(trial) and trial.pencil.find(place) is some(at) and rank < at {
+    trial.pencil.insert(rank, trial.pencil.remove(at))
+  }
+}
+
 pub fn Work.ink_in(edit self) { @trial = none }
 
 pub fn Work.drop_try(edit self) { self = Work(@ink()) }
