@@ -3,11 +3,14 @@ import widgets/shortcuts { Command }
 import ./game
 import ./sound/playback
 
-pub type Action = listen | hint | undo | redo | mute
+pub type Action = listen | hint | open_try | ink_in | drop_try | undo | redo | mute
 
 pub const page_keys: List<Command<Action>> = [
   Command { id: Action.listen, label: "Listen, or stop", keys: "l" },
   Command { id: Action.hint, label: "Show a hint, then follow it", keys: "h" },
+  Command { id: Action.open_try, label: "Pencil: open a try", keys: "p" },
+  Command { id: Action.ink_in, label: "Ink it in", keys: "i" },
+  Command { id: Action.drop_try, label: "Drop it", keys: "d" },
   Command { id: Action.undo, label: "Undo", keys: "mod+z" },
   Command { id: Action.redo, label: "Redo", keys: "mod+shift+z" },
   Command { id: Action.mute, label: "Mute", keys: "m" },
@@ -28,6 +31,9 @@ fn run_one_of(commands: [Command<Action>], event: KeyEvent) {
   match chosen {
     :listen => playback.toggle(playback.playing else :whole_night)
     :hint => game.advance_hint()
+    :open_try => game.open_try()
+    :ink_in => game.ink_in()
+    :drop_try => game.drop_try()
     :undo => game.step_back()
     :redo => game.step_forward()
     :mute => playback.toggle_mute()

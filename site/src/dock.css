@@ -44,6 +44,11 @@
   gap: 0.4rem;
 }
 
+.endings {
+  display: flex;
+  gap: inherit;
+}
+
 .edits {
   display: flex;
   margin-left: auto;

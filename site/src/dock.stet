@@ -11,7 +11,14 @@ pub view Dock() {
     <div class="message" role="status"><Message/></div>
     <div class="buttons">
       <ListenButton/>
-      if game.is_solved { <EncoreButton/> } else { <HintButton/> }
+      if game.is_solved {
+        <EncoreButton/>
+      } else if game.is_trying {
+        <Endings/>
+      } else {
+        <HintButton/>
+        <button id="pencil" on.click={game.open_try()}><Icon name={icons.pencil}/>"Pencil"</button>
+      }
       <div class="edits">
         <EditButton
           label="Undo"
@@ -47,6 +54,13 @@ view HintButton() {
   </button>
 }
 
+view Endings() {
+  <div class="endings" role="group" aria-label="End the try">
+    <button id="ink-in" on.click={game.ink_in()}>"Ink it in"</button>
+    <button on.click={game.drop_try()}>"Drop it"</button>
+  </div>
+}
+
 view EditButton(label: Str, icon: icons.Drawing, ...button) {
   <button class="ghost" aria-label={label} ...>
     <Icon name={icon}/>
@@ -71,8 +85,10 @@ view Message() {
     <button class="ghost icon" aria-label="Put the hint away" on.click={game.put_hint_away()}>
       <Icon name={icons.x}/>
     </button>
+  } else if game.is_trying {
+    <TryMessage/>
   } else if game.sheet.first_clash() is some((bar, clash)) {
-    <p class="clash">"In bar {bar + 1}, {words.complaint(clash)}."</p>
+    <p class="clash">{words.report(bar, clash)}</p>
   } else if game.is_untouched {
     <p>"Click a beat once for a hit, and twice for a rest."</p>
   } else if game.sheet.count_named() == game.sheet.notes.size {
@@ -82,4 +98,18 @@ view Message() {
       "{game.sheet.count_named()} of {game.sheet.notes.size} tricks named. Nothing clashes so far."
     </p>
   }
+}
+
+// A refusal goes beside a clash's words, and never in their place.
+view TryMessage() {
+  <p>
+    if game.refused is some(place) { <b>"{words.refusal(place, game.work.ink())} "</b> }
+    if game.sheet.first_clash() is some((bar, clash)) {
+      <span class="clash">{words.report(bar, clash)}</span>
+    } else if game.work.pencil().first() is some(guess) {
+      "{words.describe_guess(guess, game.sheet)} Nothing clashes so far."
+    } else {
+      "A try is open, and your first mark in pencil will be the guess."
+    }
+  </p>
 }

@@ -23,6 +23,7 @@ pub live night = Night.parse(address_part("week"), address_part("day")) else @pr
 live puzzle = puzzle_for(@night)
 pub live work = @progress.of_night(@night).restore(@puzzle.clues)
 pub live sheet = @work.sheet
+pub live is_trying = @work.is_trying()
 pub live is_solved = @sheet.spells_out(@puzzle.answer)
 pub live is_untouched = @work == Work(Sheet(@puzzle.clues))
 
@@ -33,6 +34,9 @@ var own_work: Work? = none
 
 // If the latest change was a click that took a name's place, the next click may put it back.
 var renaming: Renaming? = none
+
+// Where the pencil was last turned away, if nothing has changed since.
+pub var refused: Place? = none
 
 var wants_hint = false
 pub live hint = if @wants_hint and not @is_solved { hint_for(@sheet, @puzzle.answer) } else { none }
@@ -65,6 +69,7 @@ fn take_up_work() {
   @history.clear()
   @own_work = @work
   @renaming = none
+  @refused = none
   @wants_hint = false
   ask_to_start_over.stop()
   stop_band()
@@ -75,7 +80,7 @@ fn stop_band() {
 }
 
 pub fn cycle(place: Place) {
-  if is_locked(place) { return }
+  if turns_away(place) { return }
   var latest = @renaming
   change(it => latest = click(edit it, place, latest))
   @renaming = latest
@@ -83,12 +88,16 @@ pub fn cycle(place: Place) {
 }
 
 pub fn toggle(place: Place, mark: Mark) {
-  if is_locked(place) { return }
+  if turns_away(place) { return }
   change(it => it.write(place, if it.sheet.mark(place) == mark { :blank } else { mark }))
   sound_hit(place)
 }
 
-fn is_locked(place: Place) -> Bool { @is_solved or @sheet.is_printed(place) }
+// Whether the place can't be marked. In a try, the page then says why.
+fn turns_away(place: Place) -> Bool {
+  @refused = if @work.refuses(place) { place } else { none }
+  @refused is not none or @is_solved or @sheet.is_printed(place)
+}
 
 fn sound_hit(place: Place) {
   if @sheet.mark(place) == :yes and place.cell is :beat(voice, beat) {
@@ -96,8 +105,21 @@ fn sound_hit(place: Place) {
   }
 }
 
+pub fn open_try() {
+  if not @is_solved and not @is_trying { change(it => it.open_try()) }
+}
+
+pub fn ink_in() {
+  if @is_trying { change(it => it.ink_in()) }
+}
+
+pub fn drop_try() {
+  if @is_trying { change(it => it.drop_try()) }
+}
+
 // The first press shows a hint, and the second acts on it.
 pub fn advance_hint() {
+  if @is_trying { return }
   if @hint is some(shown) {
     var followed = copy @sheet
     shown.follow(edit followed)
@@ -123,9 +145,10 @@ pub action ask_to_start_over() {
 
   asked_about = (@night, copy @work)
   warning = if @is_solved { " The night's light will go out." } else { "" }
+  pencil = if @is_trying { ", in ink and in pencil" } else { "" }
   is_confirmed = await dialog.confirm(
     "Start {@night.day.label} over?",
-    detail: "This rubs out all of your marks on this night.{warning}",
+    detail: "This rubs out all of your marks on this night{pencil}.{warning}",
     accept: "Rub them out",
     decline: "Keep my marks",
     is_destructive: true,
@@ -152,15 +175,21 @@ pub fn step_forward() {
   if @history.redo(edit later) { save(later) }
 }
 
-// Each change is one step for Undo.
+// Each change is one step for Undo, even one that solves the night and so inks a try.
 fn change(make_change: fn(edit Work)) {
   var changed = copy @work
-  @history.change(edit changed, make_change)
+  answer = @puzzle.answer
+  @history.change(edit changed, it => {
+    make_change(edit it)
+    it.ink_if_solved(answer)
+  })
+
   save(changed)
 }
 
 fn save(changed: Work) {
   @wants_hint = false
+  @refused = none
   if changed != @work { @renaming = none }
   (tonight, solves) = (@night, changed.sheet.spells_out(@puzzle.answer))
   @saved.change(it => it.record(tonight, changed, solves))

@@ -67,6 +67,35 @@ pub fn marks_on(tab: BrowserTab) -> List<Text> {
   [1, 2].flat_map(bar => [row(tab, bar, "dancer"), row(tab, bar, "broom"), tricks(tab, bar)])
 }
 
+// The cells whose label has these words, by their ids.
+fn cells_told(tab: BrowserTab, words: Str) -> List<Text> {
+  var found = List<Text>()
+  for bar in 1..=tab.count(css(".bar")) {
+    told = "[aria-label*='{words}']"
+    if tab.count(css("#bar-{bar} {told}")) == 0 { continue }
+    var ids = List<Text>()
+    for voice in ["dancer", "broom"] {
+      for number in 1..=8 { ids.push("beat-{bar}-{voice}-{number}") }
+    }
+
+    for name in ["echo", "reverse", "invert", "stretch"] { ids.push("trick-{bar}-{name}") }
+    found.append(ids.filter(id => tab.count(css("#{id}{told}")) == 1))
+  }
+
+  found
+}
+
+// What a screen reader is told is in pencil, and is the guess.
+pub fn pencil_on(tab: BrowserTab) -> List<Text> { cells_told(tab, "in pencil") }
+
+pub fn guess_on(tab: BrowserTab) -> List<Text> { cells_told(tab, "the guess") }
+
+pub fn is_trying(tab: BrowserTab) -> Bool { tab.is_visible("Drop it") }
+
+pub fn click_all(tab: BrowserTab, targets: [Text]) {
+  for target in targets { tab.click(target) }
+}
+
 // Takes the speaker's place, so that a test can ask what was played.
 pub data Ear {}
 

@@ -4,7 +4,7 @@ import ./rules/clash { Clash }
 import ./rules/hint { Hint }
 import ./rules/notes { Cell, Mark }
 import ./rules/reasoner { Deduction }
-import ./rules/sheet { Sheet }
+import ./rules/sheet { Place, Sheet }
 import ./rules/rhythm { Beat }
 import ./rules/trick { Trick }
 
@@ -21,11 +21,35 @@ pub fn beat_state(voice: Voice, mark: Mark) -> Text {
   }
 }
 
-// Ends a mark's label, for those who can't see that it's dotted.
-pub table supposed_suffix(is_supposed: Bool) -> Str {
-  true  => ", supposed"
-  false => ""
+// Ends a mark's label, for those who can't see how it's drawn.
+pub table mark_suffix(is_supposed: Bool, is_pencil: Bool, is_guess: Bool) -> Str {
+  true | _    | _    => ", supposed"
+  _    | _    | true => ", in pencil, the guess"
+  _    | true | _    => ", in pencil"
+  _    | _    | _    => ""
 }
+
+// Why the pencil can't go here.
+pub fn refusal(place: Place, ink: Sheet) -> Text {
+  obstacle = match place.cell {
+    :beat(voice, beat) => {
+      kind = if ink.is_printed(place) { "a known hit" } else { "in ink" }
+      "the {voice.name}'s beat {beat + 1} is {kind}"
+    }
+    :trick(trick) => match ink.notes[place.bar].named {
+      some(name) => "{name.label} is named in ink"
+      none => "{trick.label} is crossed out in ink"
+    }
+  }
+
+  "Pencil can't go there, since {obstacle}."
+}
+
+pub fn describe_guess(guess: Place, sheet: Sheet) -> Text {
+  "The guess is that in bar {guess.bar + 1}, {statement(guess.cell, sheet.mark(guess))}."
+}
+
+pub fn report(bar: Size, clash: Clash) -> Text { "In bar {bar + 1}, {complaint(clash)}." }
 
 // What's wrong, as a clause that can end a sentence.
 pub fn complaint(clash: Clash) -> Text {

@@ -42,6 +42,9 @@ view BeatButton(bar: Size, voice: Voice, beat: Beat, mark: Mark, is_clashing: Bo
   live place = Place { bar, cell: :beat(voice, beat) }
   live is_printed = game.sheet.is_printed(@place)
   live is_supposed = mark != game.sheet.mark(@place)
+  live is_pencil = game.work.is_in_pencil(@place)
+  live is_guess = game.work.is_guess(@place)
+  live suffix = words.mark_suffix(@is_supposed, @is_pencil, @is_guess)
   live is_playing = playback.playing is not some(:example(_)) and playback.is_at(bar, voice, beat)
   live state = "{if @is_printed { "known " } else { "" }}{words.beat_state(voice, mark)}"
 
@@ -55,11 +58,13 @@ view BeatButton(bar: Size, voice: Voice, beat: Beat, mark: Mark, is_clashing: Bo
     class.clashing={is_clashing}
     class.hinted={game.is_hinted(@place)}
     class.supposed={@is_supposed}
+    class.pencil={@is_pencil}
+    class.guess={@is_guess}
     class.tied={cursor.is_tied_to_pointer(@place)}
     class.playing={@is_playing}
     data-mark={mark.name}
     data-beat={beat + 1}
-    aria-label="Bar {bar + 1}, {voice.name}, beat {beat + 1}: {@state}{words.supposed_suffix(@is_supposed)}"
+    aria-label="Bar {bar + 1}, {voice.name}, beat {beat + 1}: {@state}{@suffix}"
     on.focus={cursor.move_to(@place)}
     on.blur={cursor.point_at(none)}
     on.pointerenter={cursor.point_at(@place)}

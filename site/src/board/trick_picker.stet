@@ -23,6 +23,9 @@ pub view TrickPicker(bar: Size, notes: Notes, clash: Clash?) {
 view TrickButton(bar: Size, trick: Trick, mark: Mark, is_clashing: Bool) {
   live place = Place { bar, cell: :trick(trick) }
   live is_supposed = mark != game.sheet.mark(@place)
+  live is_pencil = game.work.is_in_pencil(@place)
+  live is_guess = game.work.is_guess(@place)
+  live suffix = words.mark_suffix(@is_supposed, @is_pencil, @is_guess)
   live state = if mark == :no { ", crossed out" } else { "" }
 
   <button
@@ -32,8 +35,10 @@ view TrickButton(bar: Size, trick: Trick, mark: Mark, is_clashing: Bool) {
     class.clashing={is_clashing}
     class.hinted={game.is_hinted(@place)}
     class.supposed={@is_supposed}
+    class.pencil={@is_pencil}
+    class.guess={@is_guess}
     data-mark={mark.name}
-    aria-label="Bar {bar + 1}, {trick.label}{@state}{words.supposed_suffix(@is_supposed)}"
+    aria-label="Bar {bar + 1}, {trick.label}{@state}{@suffix}"
     aria-pressed={mark == :yes}
     on.focus={cursor.move_to(@place)}
     on.keydown={cursor.press(event)}

@@ -1,5 +1,6 @@
-// The player's work on a night: the marks in ink, and any try in pencil. A try goes by the clues
-// and the marks alone.
+// The player's work on a night: the marks in ink, and any try in pencil. Only `ink_if_solved`
+// is told the answer.
+import ./argument { Exchange }
 import ./notes { Mark }
 import ./sheet { Place, Sheet }
 
@@ -60,5 +61,9 @@ pub fn Work.backdate(edit self, place: Place, rank: Size) {
 }
 
 pub fn Work.ink_in(edit self) { @trial = none }
+
+pub fn Work.ink_if_solved(edit self, answer: [Exchange]) {
+  if @sheet.spells_out(answer) { @ink_in() }
+}
 
 pub fn Work.drop_try(edit self) { self = Work(@ink()) }
