@@ -12,6 +12,7 @@ limits site
   // Nor can the sound's code get the game to fill the answer in, or try marks until it's solved.
   only site/src/dock, site/src/commands may use site/src/game.advance_hint
   only site/src/dock, site/src/commands may use site/src/game.ink_in, site/src/game.drop_try
+  only site/src/dock, site/src/commands may use site/src/game.open_try, site/src/game.rule_out
   only site/src/app may use site/src/commands.press
   only site/src/board/ may use site/src/game.cycle, site/src/game.toggle
   only site/src/board/ may use site/src/board/cursor.press

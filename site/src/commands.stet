@@ -3,7 +3,7 @@ import widgets/shortcuts { Command }
 import ./game
 import ./sound/playback
 
-pub type Action = listen | hint | open_try | ink_in | drop_try | undo | redo | mute
+pub type Action = listen | hint | open_try | ink_in | drop_try | rule_out | undo | redo | mute
 
 pub const page_keys: List<Command<Action>> = [
   Command { id: Action.listen, label: "Listen, or stop", keys: "l" },
@@ -11,6 +11,7 @@ pub const page_keys: List<Command<Action>> = [
   Command { id: Action.open_try, label: "Pencil: open a try", keys: "p" },
   Command { id: Action.ink_in, label: "Ink it in", keys: "i" },
   Command { id: Action.drop_try, label: "Drop it", keys: "d" },
+  Command { id: Action.rule_out, label: "Rule it out", keys: "r" },
   Command { id: Action.undo, label: "Undo", keys: "mod+z" },
   Command { id: Action.redo, label: "Redo", keys: "mod+shift+z" },
   Command { id: Action.mute, label: "Mute", keys: "m" },
@@ -34,6 +35,7 @@ fn run_one_of(commands: [Command<Action>], event: KeyEvent) {
     :open_try => game.open_try()
     :ink_in => game.ink_in()
     :drop_try => game.drop_try()
+    :rule_out => game.rule_out()
     :undo => game.step_back()
     :redo => game.step_forward()
     :mute => playback.toggle_mute()

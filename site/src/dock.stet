@@ -58,6 +58,7 @@ view Endings() {
   <div class="endings" role="group" aria-label="End the try">
     <button id="ink-in" on.click={game.ink_in()}>"Ink it in"</button>
     <button on.click={game.drop_try()}>"Drop it"</button>
+    <button disabled={not game.work.can_rule_out()} on.click={game.rule_out()}>"Rule it out"</button>
   </div>
 }
 
@@ -106,7 +107,7 @@ view TryMessage() {
     if game.refused is some(place) { <b>"{words.refusal(place, game.work.ink())} "</b> }
     if game.sheet.first_clash() is some((bar, clash)) {
       <span class="clash">{words.report(bar, clash)}</span>
-    } else if game.work.pencil().first() is some(guess) {
+    } else if game.work.guess() is some(guess) {
       "{words.describe_guess(guess, game.sheet)} Nothing clashes so far."
     } else {
       "A try is open, and your first mark in pencil will be the guess."

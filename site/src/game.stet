@@ -117,6 +117,10 @@ pub fn drop_try() {
   if @is_trying { change(it => it.drop_try()) }
 }
 
+pub fn rule_out() {
+  if @work.can_rule_out() { change(it => it.rule_out()) }
+}
+
 // The first press shows a hint, and the second acts on it.
 pub fn advance_hint() {
   if @is_trying { return }

@@ -112,7 +112,7 @@ test "a try puts the hint away and gives none, and opening it is a step for Undo
 test "I and D end a try, and a key that doesn't apply does nothing" {
   tab = open_tab(monday)
   tab.click("Hint")
-  for key in ["i", "d"] { tab.press(key) }
+  for key in ["i", "d", "r"] { tab.press(key) }
   expect tab.count(css(".hint")) == 1 and tab.is_disabled("Undo")
 
   (key, left) = each(("i", "Xx?X????"), ("d", "X??X????"))

@@ -57,6 +57,12 @@ pub fn solve_monday(tab: BrowserTab) {
   fill_bar(tab, 2, "x..xxx.x", "x.xxx..x", "reverse")
 }
 
+// On the first Wednesday, inks the sparks of bar 1 and guesses Reverse. A knock on 3 then clashes.
+pub fn way_to_guess() -> List<Text> {
+  [2, 6, 7].flat_map(number => [beat(1, "dancer", number), beat(1, "broom", number)])
+    + ["Pencil", trick(1, "reverse"), beat(1, "dancer", 3)]
+}
+
 pub fn clear_night(tab: BrowserTab) {
   tab.click("Start over")
   tab.click("Rub them out")

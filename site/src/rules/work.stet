@@ -1,6 +1,7 @@
 // The player's work on a night: the marks in ink, and any try in pencil. Only `ink_if_solved`
 // is told the answer.
 import ./argument { Exchange }
+import ./clash { first_clash }
 import ./notes { Mark }
 import ./sheet { Place, Sheet }
 
@@ -27,7 +28,9 @@ pub fn Work.pencil(self) -> List<Place> {
 
 pub fn Work.is_in_pencil(self, place: Place) -> Bool { @sheet.mark(place) != @ink().mark(place) }
 
-pub fn Work.is_guess(self, place: Place) -> Bool { @pencil().first() == @sheet.first_end(place) }
+pub fn Work.guess(self) -> Place? { @pencil().first() }
+
+pub fn Work.is_guess(self, place: Place) -> Bool { @guess() == @sheet.first_end(place) }
 
 // Whether a try is open, and ink keeps its pencil from this place.
 pub fn Work.refuses(self, place: Place) -> Bool {
@@ -67,3 +70,22 @@ pub fn Work.ink_if_solved(edit self, answer: [Exchange]) {
 }
 
 pub fn Work.drop_try(edit self) { self = Work(@ink()) }
+
+// Whether the pencil has brought a clash to a bar that has none in ink alone.
+pub fn Work.can_rule_out(self) -> Bool {
+  for bar, clues in @sheet.clues {
+    is_clashing = first_clash(clues, @sheet.notes[bar]) is not none
+    if is_clashing and first_clash(clues, @ink().notes[bar]) is none { return true }
+  }
+
+  false
+}
+
+// It trusts that the clash follows from the guess.
+pub fn Work.rule_out(edit self) {
+  if not @can_rule_out() { return }
+  guess = @guess() else panic("a clash that ink doesn't have needs a pencil mark")
+  opposite = @sheet.mark(guess).opposite()
+  @drop_try()
+  @write(guess, opposite)
+}
