@@ -65,6 +65,25 @@ def hear(tab, act):
     return "".join(map(letter_for, split_at_silences(record(tab, act))))
 
 
+def peaks(tab, act):
+    return [max(level for level, _ in sound) for sound in split_at_silences(record(tab, act))]
+
+
+def check_pencil(tab):
+    """Bar 1 has a pencil tap on 5 beside an inked one on 7, and a pencil knock on 2 beside one on 3."""
+    tab.click("#pencil")
+    [marked_tap] = peaks(tab, lambda: tab.click("#beat-1-dancer-5"))
+    [marked_knock] = peaks(tab, lambda: tab.click("#beat-1-broom-2"))
+    beats = peaks(tab, lambda: play_first_bar(tab))
+    tick = beats[2]
+    pairs = [(marked_tap, beats[6]), (beats[4], beats[6])]
+    pairs += [(marked_knock, beats[10]), (beats[9], beats[10])]
+    for pencil, ink in pairs:
+        levels = f"pencil at {pencil:.2f}, between a tick at {tick:.2f} and ink at {ink:.2f}"
+        expect(levels, 1.5 * tick < pencil < 0.6 * ink, True)
+    tab.click("#ink-in + button")
+
+
 def play_first_bar(tab):
     tab.click("#bar-1 .bar-button")
     wait_until("the bar has been played", lambda: tab.texts("[aria-label='Listen to bar 1']"))
@@ -94,6 +113,7 @@ with open_tab() as tab:
     # Played slowly, each beat has died away before the next.
     tab.click(SLOW)
     expect("the first bar", hear(tab, lambda: play_first_bar(tab)), "tt.t..t." + "..k.k..k")
+    check_pencil(tab)
     tab.click(SLOW)
 
     while tab.texts(".hint-button"):

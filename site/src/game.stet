@@ -101,7 +101,7 @@ fn turns_away(place: Place) -> Bool {
 
 fn sound_hit(place: Place) {
   if @sheet.mark(place) == :yes and place.cell is :beat(voice, beat) {
-    playback.strike(voice, beat)
+    playback.strike(voice, beat, @work.is_in_pencil(place))
   }
 }
 

@@ -114,7 +114,7 @@ pub Ear is Speaker {
 pub fn heard() -> List<Sound> { Speaker.play.calls.map(call => call.args.sound) }
 
 // Presses a button, and writes down what follows, with a letter for each tick of the clock: t for a
-// tap, k for a knock, b for both and a dot for neither.
+// tap, k for a knock, b for both and a dot for neither. A hit in pencil is a p, for a tap, or a q.
 pub fn listen(tab: BrowserTab, button: Str) -> Text {
   before = heard().size
   tab.click(button)
@@ -124,6 +124,8 @@ pub fn listen(tab: BrowserTab, button: Str) -> Text {
     match sound {
       :clock_tick => beats.push(".")
       :knock => beats[beats.size - 1] = if beats.last() == "t" { "b" } else { "k" }
+      :soft_toe | :soft_heel => beats[beats.size - 1] = "p"
+      :soft_knock => beats[beats.size - 1] = "q"
       else => beats[beats.size - 1] = "t"
     }
   }

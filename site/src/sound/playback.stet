@@ -28,10 +28,15 @@ pub var knocks_struck = 0
 
 live beat_length = if @is_slow { 380ms } else { 220ms }
 
-live bars: List<Notes> = match @playing {
-  some(:example(trick)) => [example_notes(trick)]
-  some(:finale) => game.sheet.notes + sign_off
-  else => game.sheet.notes
+live bars = bars_in(@playing, game.sheet.notes)
+live inked_bars = bars_in(@playing, game.work.ink().notes)
+
+fn bars_in(selection: Selection?, marks: List<Notes>) -> List<Notes> {
+  match selection {
+    some(:example(trick)) => [example_notes(trick)]
+    some(:finale) => marks + sign_off
+    else => marks
+  }
 }
 
 pub fn is_at(bar: Size, voice: Voice, beat: Beat) -> Bool {
@@ -59,10 +64,10 @@ pub fn stop() {
 }
 
 // Sounds one hit at once, as it's marked.
-pub fn strike(voice: Voice, beat: Beat) {
-  claim before Speaker.play(sound, _) { sound == sound_of(voice, beat) }
+pub fn strike(voice: Voice, beat: Beat, is_pencil: Bool) {
+  claim before Speaker.play(sound, _) { sound == sound_of(voice, beat, is_pencil) }
 
-  emit(sound_of(voice, beat), 0ms)
+  emit(sound_of(voice, beat, is_pencil), 0ms)
   act_out(voice)
 }
 
@@ -111,7 +116,7 @@ fn perform(cues: [Cue]) {
     // After a stall, the music carries on from here, and doesn't rush to catch up.
     now = Clock.monotonic()
     if due < now { due = now }
-    strikers = sound_beat(cue, @bars, due - now)
+    strikers = sound_beat(cue, @bars, @inked_bars, due - now)
 
     await sleep_until(due)
     @playhead = cue
@@ -122,18 +127,20 @@ fn perform(cues: [Cue]) {
 }
 
 // Returns those who strike on it.
-fn sound_beat(cue: Cue, marks: [Notes], delay: Duration) -> List<Voice> {
-  // Only the backing and the marked hits are heard, and all at the same moment.
+fn sound_beat(cue: Cue, marks: [Notes], ink: [Notes], delay: Duration) -> List<Voice> {
+  // Only the backing and the marked hits are heard, and all at the same moment. A hit is soft
+  // just when it isn't in ink.
   claim before Speaker.play(sound, lateness) {
     lateness == delay
       and (cue.backing.has(sound) or any voice: Voice {
-        cue.calls_for(voice, marks) and sound == sound_of(voice, cue.beat)
+        cue.calls_for(voice, marks)
+          and sound == sound_of(voice, cue.beat, not cue.calls_for(voice, ink))
       })
   }
 
   for sound in cue.backing { emit(sound, delay) }
-  strikers = cue.strikers(marks)
-  for voice in strikers { emit(sound_of(voice, cue.beat), delay) }
+  (strikers, inked) = (cue.strikers(marks), cue.strikers(ink))
+  for voice in strikers { emit(sound_of(voice, cue.beat, not inked.has(voice)), delay) }
   strikers
 }
 

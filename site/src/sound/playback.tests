@@ -101,6 +101,22 @@ test "marking a hit sounds it, and marking a rest doesn't" {
   expect heard() == [:knock, :toe]
 }
 
+test "pencil hits are soft, as they're marked and when they're listened to, until they're inked" {
+  tab = open_tab("/")
+  tab.click("Pencil")
+  tab.click(beat(1, "dancer", 2))
+  expect listen(tab, "Listen to bar 1") == "tp.t...." + "..k....k"
+
+  // The answer has a knock on 5, but no tap there.
+  before = heard().size
+  for voice in ["dancer", "broom"] { tab.click(beat(1, voice, 5)) }
+  expect heard()[0] == :soft_toe and heard()[before..] == [:soft_heel, :soft_knock]
+  expect listen(tab, "Listen") == "tp.tp..." + "..k.q..k" + "p..t...." + "..k....."
+  expect listen(tab, css(".trick-card.echo")) == "tt.t...t" + ".kk.k..."
+  tab.click("Ink it in")
+  expect listen(tab, "Listen to bar 1") == "tt.tt..." + "..k.k..k"
+}
+
 test "the playhead keeps time, and goes when it's over" {
   tab = open_tab("/")
   tab.click("Listen to bar 2")

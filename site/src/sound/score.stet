@@ -48,8 +48,19 @@ pub fn Cue.strikers(self, bars: [Notes]) -> List<Voice> {
 }
 
 // The dancer goes from heel to toe, so that a run of taps doesn't sound like a machine.
-pub fn sound_of(voice: Voice, beat: Beat) -> Sound {
-  claim if voice == :broom { result == :knock } else { result is :heel | :toe }
+pub fn sound_of(voice: Voice, beat: Beat, is_pencil: Bool) -> Sound {
+  claim match (voice, is_pencil) {
+    (:broom, false) => result == :knock
+    (:broom, true) => result == :soft_knock
+    (:dancer, false) => result is :heel | :toe
+    (:dancer, true) => result is :soft_heel | :soft_toe
+  }
 
-  if voice == :broom { :knock } else if beat % 2 == 0 { :heel } else { :toe }
+  (inked, penciled) = match voice {
+    :broom => (Sound.knock, Sound.soft_knock)
+    :dancer if beat % 2 == 0 => (Sound.heel, Sound.soft_heel)
+    :dancer => (Sound.toe, Sound.soft_toe)
+  }
+
+  if is_pencil { penciled } else { inked }
 }

@@ -8,7 +8,20 @@ pub const sample_rate = 44100
 // A MIDI note number, in which 60 is middle C.
 pub type Pitch = Int where 0 <= it <= 127
 
-pub type Sound = toe | heel | knock | clock_tick | bass(pitch: Pitch) | piano(pitch: Pitch)
+// The soft hits are for marks in pencil.
+pub type Sound =
+  | toe
+  | heel
+  | knock
+  | soft_toe
+  | soft_heel
+  | soft_knock
+  | clock_tick
+  | bass(pitch: Pitch)
+  | piano(pitch: Pitch)
+
+// That's about 9 dB down, and still well above the clock.
+const soft_level = 0.35
 
 // `fade` is how many seconds it takes to fall to about a third.
 data Tone { hertz: F64, level: F64, fade: F64 }
@@ -22,10 +35,10 @@ fn tone(hertz: F64, level: F64, fade: F64) -> Tone { Tone { hertz, level, fade }
 
 fn recipe_for(sound: Sound) -> Recipe {
   match sound {
-    :toe => shoe(1.0)
-    :heel => shoe(0.84)
+    :toe | :soft_toe => shoe(1.0)
+    :heel | :soft_heel => shoe(0.84)
     // The tones in the middle carry the knock on a phone, which can't play the low ones.
-    :knock => Recipe {
+    :knock | :soft_knock => Recipe {
       tones: [
         tone(82.0, 0.24, 0.07),
         tone(171.0, 0.2, 0.05),
@@ -70,6 +83,7 @@ fn string(pitch: Pitch, levels: [F64], fade: F64) -> Recipe {
 
 pub fn samples_of(sound: Sound) -> List<F32> {
   recipe = recipe_for(sound)
+  level = if sound is :soft_toe | :soft_heel | :soft_knock { soft_level } else { 1.0 }
   longest_fade = recipe.tones.max_by(it => it.fade)?.fade else recipe.puff.fade
   count = (longest_fade * 6.0 * F64(sample_rate)).to_int_clamped(1, 2 * sample_rate)
 
@@ -82,7 +96,7 @@ pub fn samples_of(sound: Sound) -> List<F32> {
       sample += (tau * it.hertz * time).sin() * it.level * (-time / it.fade).exp()
     }
 
-    samples.push(F32(sample))
+    samples.push(F32(sample * level))
   }
 
   samples

@@ -28,6 +28,16 @@ test "a tap is far brighter than a knock, and both are far louder than the clock
   expect min(peak(tap), peak(knock)) > 5.0 * peak(samples_of(:clock_tick))
 }
 
+test "a hit in pencil is less than half as loud as in ink, and twice as loud as the clock" {
+  (soft, loud) = each(
+    (Sound.soft_toe, Sound.toe),
+    (Sound.soft_heel, Sound.heel),
+    (Sound.soft_knock, Sound.knock),
+  )
+  expect 2.0 * peak(samples_of(:clock_tick)) < peak(samples_of(soft)) < peak(samples_of(loud)) / 2.0
+  expect crossings(samples_of(soft)) == crossings(samples_of(loud))
+}
+
 test "the A above middle C has 440 waves a second" {
   // The hammer's noise crosses zero too, so this listens once that has gone.
   expect 43 <= crossings(samples_of(:piano(69))[sample_rate / 20..]) <= 45
