@@ -19,6 +19,9 @@
   --spark: #fff6c9;
   --hint: #8fd0ff;
   --clash: #ff7385;
+
+  /* Pencil is shaded with slanting strokes, where ink is solid. */
+  --strokes: -45deg, currentColor 0 1.5px, transparent 1.5px 4.5px;
 }
 
 /* The look's own buttons and dialogs take their colors from the night too. */

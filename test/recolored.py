@@ -2,7 +2,7 @@
 """Makes visible.py's checks where the browser picks the colors: in high contrast, and on paper."""
 
 from browser import open_tab
-from visible import check_cards, check_clues, check_screen
+from visible import PENCIL, check_cards, check_clues, check_pencil, check_screen, open_try
 
 # A printer leaves backgrounds out unless a page asks for them, but a screenshot doesn't.
 SAVE_INK = """() => {
@@ -27,3 +27,7 @@ with open_tab() as tab:
     tab.run(SAVE_INK)
     for check in [check_clues, check_cards]:
         check(tab, "on paper")
+
+    open_try(tab, PENCIL[0])
+    tab.run(SAVE_INK)
+    check_pencil(tab, "on paper")

@@ -29,6 +29,10 @@ SUNDAY = [
     ["???????? 3", "...**...", "X???????", None],
 ]
 
+# A hit, a rest, a name and a cross, and the button that marks each.
+PENCIL = [("#beat-1-dancer-3", "left"), ("#beat-1-broom-2", "right")]
+PENCIL += [("#trick-1-reverse", "left"), ("#trick-1-echo", "right")]
+
 DECODE = """async (png, left, top, width, height) => {
     const bytes = Uint8Array.from(atob(png), letter => letter.charCodeAt(0))
     const pen = new OffscreenCanvas(width, height).getContext("2d")
@@ -197,6 +201,19 @@ def press_hint(tab):
     tab.run("() => document.querySelector('.hint-button').click()")
 
 
+def restyled(scene, name, others, boxes):
+    """How much of each box would look different, in gray, with other classes in place of one."""
+    swap = """(from, to) => restyled.forEach(it => {
+        it.classList.remove(...from)
+        it.classList.add(...to)
+    })"""
+    scene.tab.run("name => { window.restyled = document.querySelectorAll('.' + name) }", name)
+    scene.tab.run(swap, [name], others)
+    shares = scene.differences(Picture(scene.tab, scene.area), boxes)
+    scene.tab.run(swap, others, [name])
+    return shares
+
+
 def check_supposed_marks(tab, where):
     """Each kind of mark has to look different when a hint only supposes it."""
     tab.visit("?week=1&day=sunday")
@@ -206,13 +223,43 @@ def check_supposed_marks(tab, where):
         press_hint(tab)
     bar = Scene(tab, "#bar-1")
     boxes = [bar.boxes(kind)[0] for kind in kinds]
-    tab.run(
-        "name => document.querySelectorAll('.' + name).forEach(it => it.classList.remove(name))",
-        "supposed",
-    )
-    shares = bar.differences(Picture(tab, bar.area), boxes)
+    shares = restyled(bar, "supposed", [], boxes)
     alike = [kind for kind, share in zip(kinds, shares) if share < 0.005]
     expect(f"supposed marks that look like the player's {where}", alike, [])
+
+
+def open_try(tab, guess):
+    """Bar 1 gets each kind of mark in pencil."""
+    tab.visit("?week=1&day=sunday")
+    tab.run("() => document.querySelector('#pencil').click()")
+    marks = [guess] + [it for it in PENCIL if it != guess]
+    for target, button in marks:
+        tab.click(target, button)
+
+
+def check_pencil(tab, where):
+    """Pencil has to look unlike ink, a known hit and a supposed mark, and the guess unlike pencil."""
+    bar = Scene(tab, "#bar-1")
+    boxes = [tab.boxes(target)[0] for target, _ in PENCIL]
+    is_guess = [bool(tab.texts(f"{target}.guess")) for target, _ in PENCIL]
+    shares = restyled(bar, "guess", [], boxes)
+    expect(f"the guess {where}, in {shares}", [share > 0.1 for share in shares], is_guess)
+
+    for others in [[], ["supposed"], ["printed"]]:
+        shares = restyled(bar, "pencil", others, boxes)
+        alike = [target for (target, _), share in zip(PENCIL, shares) if share < 0.03]
+        expect(f"pencil that looks like {others or 'ink'} {where}, in {shares}", alike, [])
+
+    names = ["Echo", "Reverse", "Invert", "Stretch"]
+    expect(f"the tricks in pencil {where}", bar.legible_texts(".trick span"), names)
+    tag = Scene(tab, ".board .tag")
+    expect(f"the try's tag {where}", tag.legible_texts(""), ["A try is open"])
+
+
+def check_tries(tab, where):
+    for guess in PENCIL[1:3]:
+        open_try(tab, guess)
+        check_pencil(tab, where)
 
 
 def check_windows(tab, where):
@@ -228,6 +275,7 @@ def check_screen(tab, where):
     tab.visit("?week=1&day=sunday")
     for check in [check_clues, check_marks, check_cards, check_supposed_marks, check_windows]:
         check(tab, where)
+    check_tries(tab, where)
 
 
 if __name__ == "__main__":

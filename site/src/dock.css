@@ -66,6 +66,15 @@
   border-color: var(--dancer);
 }
 
+.dock.trying {
+  outline: 2px dashed var(--text);
+  outline-offset: -2px;
+}
+
+.trying .message b {
+  color: var(--text);
+}
+
 .ending {
   color: var(--text);
   font: italic 1.1rem / 1.25 var(--font-heading);

@@ -7,7 +7,7 @@ import ./story { chapter_for }
 import ./words
 
 pub view Dock() {
-  <div class="dock" class.solved={game.is_solved}>
+  <div class="dock" class.solved={game.is_solved} class.trying={game.is_trying}>
     <div class="message" role="status"><Message/></div>
     <div class="buttons">
       <ListenButton/>
@@ -58,7 +58,9 @@ view Endings() {
   <div class="endings" role="group" aria-label="End the try">
     <button id="ink-in" on.click={game.ink_in()}>"Ink it in"</button>
     <button on.click={game.drop_try()}>"Drop it"</button>
-    <button disabled={not game.work.can_rule_out()} on.click={game.rule_out()}>"Rule it out"</button>
+    <button disabled={not game.work.can_rule_out()} on.click={game.rule_out()}>
+      "Rule it out"
+    </button>
   </div>
 }
 

@@ -1,5 +1,6 @@
 // The puzzle's grid. Each bar is a slice of the building, with the dancer's row above the floor and
 // the broom's row below it.
+import icons { Icon }
 import ../game
 import ../rules/clash { first_clash }
 import ../rules/clues { Clues }
@@ -10,7 +11,10 @@ import ./part { Part }
 import ./trick_picker { TrickPicker }
 
 pub view Board() {
-  <div class="board keeps-colors">
+  <div class="board keeps-colors" class.trying={game.is_trying}>
+    if game.is_trying {
+      <p class="tag"><Icon name={icons.pencil}/>"A try is open"</p>
+    }
     for bar, clues in game.sheet.clues key bar {
       <Bar bar={bar} clues={clues} notes={game.hint?.dead_end_in(bar) else game.sheet.notes[bar]}/>
     }

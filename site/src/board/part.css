@@ -154,6 +154,26 @@
   background: repeating-linear-gradient(90deg, var(--soft-text) 0 2px, transparent 0 5px);
 }
 
+.pencil .tile::after {
+  border: 1px solid;
+  background: repeating-linear-gradient(var(--strokes));
+  box-shadow: none;
+}
+
+.pencil[data-mark="yes"] .tile::after {
+  width: 60%;
+}
+
+.pencil[data-mark="no"] .tile::after {
+  width: 50%;
+  height: 7px;
+  color: var(--soft-text);
+}
+
+.guess .tile {
+  border: 2px solid var(--text);
+}
+
 .clashing .tile {
   box-shadow: inset 0 0 0 3px var(--clash);
 }

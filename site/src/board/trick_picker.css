@@ -8,6 +8,7 @@
 }
 
 .trick {
+  position: relative;
   display: flex;
   align-items: center;
   justify-content: center;
@@ -65,6 +66,36 @@
   border: 2px dashed var(--soft-text);
   color: var(--soft-text);
   text-decoration-style: dotted;
+}
+
+/* The shading goes round the edge, which leaves the name easy to read. */
+.trick.pencil {
+  border: 1px solid;
+  background: repeating-linear-gradient(var(--strokes)) var(--panel);
+  font-style: italic;
+  isolation: isolate;
+}
+
+.trick.pencil::before {
+  content: "";
+  position: absolute;
+  z-index: -1;
+  inset: 5px 2px;
+  border-radius: 4px;
+  background: var(--night);
+}
+
+.trick.pencil[data-mark="yes"] {
+  color: var(--broom);
+}
+
+.trick.pencil.clashing {
+  background: repeating-linear-gradient(var(--strokes)) var(--panel);
+  color: var(--clash);
+}
+
+.trick.guess {
+  border: 2px solid var(--text);
 }
 
 .icon {
