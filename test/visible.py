@@ -152,9 +152,16 @@ def read_ribbon(bar):
     following = bar.boxes("+ .bar .dancer .beat")
     starts = [(left, end + 1, right, end + 3) for left, _, right, end in bar.boxes(".broom .beat")]
     ends = [(left, top - 3, right, top - 1) for left, top, right, _ in following]
-    seen = spell(bar.ink(".ribbon", starts + ends), 0.5, "v")
     if not following:
         return None
+
+    # It's half as wide as a row, so anything that covers it shows in one of these strips.
+    left, right = starts[0][0], starts[-1][2]
+    strips = [(left, y, right, y + 4) for y in range(round(starts[0][1]), round(ends[0][1]) - 2, 4)]
+    shares = bar.ink(".ribbon", starts + ends + strips)
+    seen, narrowest = spell(shares[:16], 0.5, "v"), min(shares[16:])
+    if narrowest < 0.4:
+        return f"covered, and only {narrowest:.2f} of a row wide"
     return seen[:8] if seen[8:] == "vvvv...." else f"from {seen[:8]} to {seen[8:]}"
 
 

@@ -112,6 +112,25 @@
   }
 }
 
+/* Beside the picture, the buttons have room for one row only if the edits go by their icons. */
+@media (min-width: 1041px) and (max-width: 1140px) {
+  .edits span {
+    display: none;
+  }
+}
+
+/* On an upright phone, the endings have a row of their own, and Undo stays where it was. */
+@media (max-width: 600px) {
+  .endings {
+    order: -1;
+    width: 100%;
+  }
+
+  .endings button {
+    flex: 1;
+  }
+}
+
 /* On paper, it would cover a bar. */
 @media print {
   .dock {

@@ -1,5 +1,5 @@
-import test_tabs { BoundingBox, BrowserTab, css, open_tab, wait }
-import ./player { Ear, beat, solve_monday }
+import test_tabs { BoundingBox, BrowserTab, css, open_blank_tab, open_tab, wait }
+import ./player { Ear, beat, solve_monday, trick, way_to_guess }
 import ./sound/speaker { Speaker }
 
 with test_tabs, Speaker = Ear {}
@@ -60,6 +60,58 @@ test "on a phone, either way up, each hint is in view with the whole of its bar"
   }
 
   expect tab.is_visible("Sunday, solved")
+}
+
+// Scrolling can bring two targets to one spot, where a quick second tap would be taken for a slip.
+fn tap_all(tab: BrowserTab, targets: [Text]) {
+  for target in targets {
+    tab.tap(target)
+    wait(1s)
+  }
+}
+
+// Whether the bar can be in view with the clash's words and the buttons, and nothing covers
+// another.
+fn shows_try_with(tab: BrowserTab, bar: Int, width: Int, height: Int) -> Bool {
+  tab.scroll_by(css("html"), 0.0, tab.bounding_box(css("#bar-{bar}")).y - 8.0)
+  wait(1s)
+  clues = tab.bounding_boxes(css("#bar-{bar} :is(.bar-button, .beats, .total, .trick)"))
+  controls = tab.bounding_boxes(css(".dock :is(.clash, button)"))
+  dock = tab.bounding_box(css(".dock"))
+  controls.size == 8
+    and (clues + controls).all(box => is_inside(box, width, height))
+    and not clues.any(box => box.overlaps(dock))
+    and controls.all(box => controls.count(other => box.overlaps(other)) == 1)
+    and fits(tab)
+}
+
+test "on a phone, either way up, a try's buttons and its clash fit in view with a whole bar" {
+  set_time_limit(120s)
+  (width, height) = each((667, 320), (360, 640))
+  tab = open_blank_tab()
+  tab.add_touch_screen()
+  tab.resize(width, height)
+  tab.visit("/?week=1&day=wednesday")
+  tap_all(tab, way_to_guess() + [beat(1, "broom", 3)])
+  expect tab.is_enabled("Rule it out") and shows_try_with(tab, 1, width, height)
+
+  // A broken thread has the most words, and a refusal adds to them.
+  tap_all(tab, [beat(1, "broom", 3), trick(1, "invert"), beat(1, "dancer", 2)])
+  expect tab.has_text(
+    css(".message"),
+    "is in ink. In bar 1, a thread breaks, since in an inversion",
+  )
+  for bar in 1..=3 { expect shows_try_with(tab, bar, width, height) }
+}
+
+test "on an upright phone, no trick covers a ribbon, whichever half it leaves from" {
+  tab = open_tab("/?week=1&day=thursday")
+  tab.resize(each(320, 360, 600), 640)
+  ribbons = tab.bounding_boxes(css(".ribbon > *"))
+  expect ribbons.size == 6 and fits(tab)
+  for button in tab.bounding_boxes(css(".trick")) {
+    expect not ribbons.any(part => part.overlaps(button))
+  }
 }
 
 test "the next night begins at the top of the page" {

@@ -35,8 +35,8 @@
   content: "?";
   position: absolute;
   z-index: 1;
-  top: -5px;
-  right: -3px;
+  top: -6px;
+  right: 0;
   width: 1.2rem;
   border: 2px solid var(--night);
   border-radius: 50%;
@@ -72,7 +72,6 @@
   .bar {
     --side: 2.1rem;
     --total: 2.1rem;
-    --ribbon: 4.4rem;
 
     grid-template:
       "dancer dancer dancer"

@@ -24,13 +24,14 @@ pub view Board() {
 // While a hint shows where a guess would lead, `notes` has more on it than the player's sheet.
 view Bar(bar: Size, clues: Clues, notes: Notes) {
   live clash = first_clash(clues, notes)
+  live ribbon = if bar + 1 < game.sheet.clues.size { clues.lends } else { none }
 
   <section class="bar" id="bar-{bar + 1}" aria-label="Bar {bar + 1}">
     <BarButton bar={bar}/>
     <Part bar={bar} voice={:dancer} clues={clues} notes={notes} clash={@clash}/>
     <Floor clues={clues} notes={notes}/>
     <Part bar={bar} voice={:broom} clues={clues} notes={notes} clash={@clash}/>
-    <TrickPicker bar={bar} notes={notes} clash={@clash}/>
-    if bar + 1 < game.sheet.clues.size { <Ribbon half={clues.lends}/> }
+    <TrickPicker bar={bar} notes={notes} clash={@clash} ribbon={@ribbon}/>
+    if @ribbon is some(half) { <Ribbon half={half}/> }
   </section>
 }

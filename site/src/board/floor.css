@@ -68,8 +68,23 @@
 
 .ribbon {
   grid-area: ribbon;
+  display: grid;
+  grid-template: 1fr auto / 100%;
+  color: color-mix(in srgb, var(--borrowed) 42%, var(--night));
+}
+
+.drop {
+  width: 50%;
+  background: currentColor;
+}
+
+.drop.from-second {
+  margin-left: 50%;
+}
+
+.ribbon svg {
   width: 100%;
   height: calc(var(--ribbon) + 2px);
   margin: -1px 0;
-  fill: color-mix(in srgb, var(--borrowed) 42%, var(--night));
+  fill: currentColor;
 }

@@ -66,18 +66,20 @@ view Rug() {
   </g>
 }
 
-// Runs from the half of a reply that's lent to the opening of the next bar.
+// Runs from the half of a reply that's lent to the opening of the next bar. Where it has tricks
+// to get past, it drops straight down before it bends.
 pub view Ribbon(half: Half) {
   live left = half.start() * 100
   live right = @left + 400
 
-  <svg
+  <div
     class="ribbon"
-    viewBox="0 0 800 100"
-    preserveAspectRatio="none"
     role="img"
     aria-label="The next bar opens with the {half.name} half of this reply"
   >
-    <path d="M{@left} 0C{@left} 70 0 10 0 100H400C400 30 {@right} 90 {@right} 0z"/>
-  </svg>
+    <div class="drop from-{half.name}"></div>
+    <svg viewBox="0 0 800 100" preserveAspectRatio="none" aria-hidden="true">
+      <path d="M{@left} 0C{@left} 70 0 10 0 100H400C400 30 {@right} 90 {@right} 0z"/>
+    </svg>
+  </div>
 }

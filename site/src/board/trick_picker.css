@@ -73,6 +73,7 @@
   border: 1px solid;
   background: repeating-linear-gradient(var(--strokes)) var(--panel);
   font-style: italic;
+  font-weight: 400;
   isolation: isolate;
 }
 
@@ -107,7 +108,7 @@
   stroke-linecap: round;
 }
 
-/* On an upright phone, the tricks go in a row below the reply, and the ribbon runs behind them. */
+/* On an upright phone, the tricks go below the reply, and leave half of the width to any ribbon. */
 @media (max-width: 600px) {
   .tricks {
     z-index: 1;
@@ -115,6 +116,18 @@
     grid-template-columns: repeat(4, 1fr);
     align-content: start;
     padding: 0.45rem 0.3rem 0;
+  }
+
+  .tricks[data-ribbon] {
+    grid-template-columns: 1fr 1fr;
+    gap: 4px;
+    width: 50%;
+    margin-bottom: var(--ribbon);
+    padding: 0.45rem 0.2rem 0.2rem;
+  }
+
+  .tricks[data-ribbon="first"] {
+    justify-self: end;
   }
 
   .trick {

@@ -1,5 +1,6 @@
 // The buttons with which the player names a reply's trick, or crosses one out.
 import ../game
+import ../rules/argument { Half }
 import ../rules/clash { Clash }
 import ../rules/notes { Mark, Notes }
 import ../rules/sheet { Place }
@@ -7,8 +8,14 @@ import ../rules/trick { Trick }
 import ../words
 import ./cursor
 
-pub view TrickPicker(bar: Size, notes: Notes, clash: Clash?) {
-  <div class="tricks" role="group" aria-label="The trick in bar {bar + 1}">
+// `ribbon` is the half of the reply that a ribbon leaves from, if one does.
+pub view TrickPicker(bar: Size, notes: Notes, clash: Clash?, ribbon: Half?) {
+  <div
+    class="tricks"
+    data-ribbon={ribbon?.name}
+    role="group"
+    aria-label="The trick in bar {bar + 1}"
+  >
     for trick in Trick.all {
       <TrickButton
         bar={bar}
