@@ -7,7 +7,27 @@ import ./story { chapter_for }
 import ./words
 
 pub view Dock() {
-  <div class="dock" class.solved={game.is_solved} class.trying={game.is_trying}>
+  var has_had_focus = false
+
+  // A try changes the buttons, and may remove or disable the one that has the focus.
+  task keep_focus {
+    restart on game.is_trying, game.work.can_rule_out()
+
+    await next_draw()
+    if @has_had_focus
+        and not Window.find("a, button:enabled", "id").any(((_, is_focused)) => is_focused) {
+      Window.focus(
+        if game.is_solved { "listen" } else if game.is_trying { "ink-in" } else { "pencil" }
+      )
+    }
+  }
+
+  <div
+    class="dock"
+    class.solved={game.is_solved}
+    class.trying={game.is_trying}
+    on.focusin={@has_had_focus = true}
+  >
     <div class="message" role="status"><Message/></div>
     <div class="buttons">
       <ListenButton/>

@@ -6,6 +6,7 @@ import ./score { Style }
 
 pub view ListenButton() {
   <button
+    id="listen"
     class="listen"
     class.primary={not game.is_solved}
     on.click={playback.toggle(:whole_night)}

@@ -1,0 +1,83 @@
+import test_tabs { BrowserTab, css, open_tab, wait }
+import ./player { Ear, beat, click_all, fill_bar, is_trying }
+import ./sound/speaker { Speaker }
+
+with test_tabs, Speaker = Ear {}
+
+const monday = "/?week=1&day=monday"
+
+// The focus is the browser's own, and measuring something moves a test to a real one.
+fn open_monday() -> BrowserTab {
+  tab = open_tab(monday)
+  expect tab.bounding_box(css(".dock")).height > 0.0
+  tab
+}
+
+fn open_clashing_try() -> BrowserTab {
+  tab = open_monday()
+  click_all(tab, ["Pencil", beat(1, "dancer", 3)])
+  tab
+}
+
+test "opening a try hands on the focus from a button that goes" {
+  set_time_limit(120s)
+  tab = open_monday()
+  tab.press("h")
+  (button, key) = each(("Pencil", "enter"), ("Fill it in", "p"), ("Put the hint away", "p"))
+  tab.press_in(button, key)
+  expect tab.is_focused("Ink it in")
+}
+
+test "ending a try hands the focus to Pencil" {
+  set_time_limit(120s)
+  tab = open_clashing_try()
+  (button, key) =
+    each(("Ink it in", "enter"), ("Drop it", "space"), ("Rule it out", "enter"), ("Drop it", "i"))
+  tab.press_in(button, key)
+  expect tab.is_focused("Pencil")
+  tab.press("ctrl+z")
+  expect tab.is_focused("Ink it in")
+}
+
+test "the focus isn't left on a button that's disabled as a try changes" {
+  set_time_limit(120s)
+  tab = open_clashing_try()
+  tab.press_in("Rule it out", "ctrl+z")
+  expect tab.is_focused("Ink it in")
+  tab.press_in("Undo", "enter")
+  expect tab.is_focused("Pencil")
+  tab.press("p")
+  tab.press_in("Start over", "enter")
+  tab.press_in("Rub them out", "enter")
+  wait(1s)
+  expect tab.is_focused("Pencil")
+}
+
+test "the focus is handed on when another tab ends the try, or an ending solves the night" {
+  set_time_limit(120s)
+  tab = open_clashing_try()
+  tab.focus("Drop it")
+  open_tab(monday).click("Drop it")
+  expect tab.is_focused("Pencil")
+
+  fill_bar(tab, 1, "xx.x..x.", ".xx.x..x", "echo")
+  fill_bar(tab, 2, "x..xxx..", "x.xxx..x", "reverse")
+  tab.press("p")
+  tab.right_click(beat(2, "dancer", 8))
+  tab.press_in("Rule it out", "enter")
+  expect tab.is_visible("Monday, solved") and tab.is_focused("Listen")
+}
+
+test "a focus that's elsewhere stays there, and a saved try doesn't take it" {
+  set_time_limit(120s)
+  tab = open_clashing_try()
+  target = each(beat(2, "broom", 4), Text("Listen"))
+  tab.focus(target)
+  for key in ["r", "p", "d", "p", "i", "p"] {
+    tab.press(key)
+    expect is_trying(tab) == (key == "p") and tab.is_focused(target)
+  }
+
+  tab.reload()
+  expect is_trying(tab) and not tab.is_focused("Ink it in")
+}
