@@ -17,7 +17,7 @@ pub view Help(on.close) {
       "Each bar has eight beats. The dancer " <b class="dancer">"taps"</b>
       " the top row, and the broom " <b class="broom">"knocks"</b>
       " its reply in the row below. Find every hit, and name the trick in every reply. "
-      "There's just one answer, and you can reach it without guessing, or with the sound off."
+      "There's just one answer, and you can reason it out, even with the sound off."
     </p>
     <h3>"Each reply is one of four tricks"</h3>
     <TrickCards/>
@@ -42,6 +42,21 @@ pub view Help(on.close) {
       "Tricks work the same way: once to name one, and twice to cross it out. "
       "A right click goes straight to a rest or a cross. Those are only notes, so you can leave them out."
     </p>
+    <h3>"Trying a guess in pencil"</h3>
+    <p>
+      <b>"Pencil"</b>" (P) opens a try. Your marks so far are ink, and new ones are in pencil, which is "
+      "shaded and sounds softer. It goes only where there's no ink. The oldest pencil mark is the guess, "
+      "and wears a question mark. There are no hints until you end the try, in one of three ways."
+    </p>
+    <ul class="endings">
+      <li><b>"Ink it in"</b>" (I) turns the pencil to ink."</li>
+      <li><b>"Drop it"</b>" (D) rubs out the pencil."</li>
+      <li>
+        <b>"Rule it out"</b>
+        " (R) rubs out the pencil, and inks the opposite of the guess. It needs a clash in a bar that "
+        "has none in ink alone, and it trusts your reasoning."
+      </li>
+    </ul>
     <div class="wide-only">
       <h3>"Keys"</h3>
       <p>"The arrow keys move about the grid, and Space is a click."</p>

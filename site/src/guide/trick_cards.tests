@@ -73,11 +73,25 @@ test "the rules say what each kind of clue means" {
   ]
 }
 
+test "the rules explain the pencil, and list its keys" {
+  tab = open_tab("/")
+  tab.click("How to play")
+  expect tab.has_text(role(:dialog), "Pencil (P) opens a try.")
+  expect tab.has_text(role(:dialog), "The oldest pencil mark is the guess")
+  expect tab.texts(css("dialog .endings b")) == ["Ink it in", "Drop it", "Rule it out"]
+  listed = tab.texts(css("dialog dl > *")).join(" ")
+  for line in ["Pencil: open a try P", "Ink it in I", "Drop it D", "Rule it out R"] {
+    expect listed.contains(line)
+  }
+}
+
 test "a night's advice states the rule that it brings in" {
   (day, rule) = each(
     ("monday", "They strike together on the sparks and nowhere else"),
+    ("wednesday", "press Pencil, try a trick"),
     ("thursday", "a ribbon may come from either half of a reply"),
     ("friday", "The rug hides one bar's sparks, so there they may strike together on any beat."),
+    ("saturday", "try a single beat. Press Pencil"),
     ("sunday", "There are six bars and two rugs."),
   )
   expect open_tab("/?week=1&day={day}").has_text(css(".advice"), rule)
