@@ -32,7 +32,7 @@ pub var history = undo.History<Work>.new()
 // What the history leads up to. It's the same as `work` until another tab changes that.
 var own_work: Work? = none
 
-// If the latest change was a click that took a name's place, the next click may put it back.
+// If the latest change was a click that named a trick, the next click may put the old name back.
 var renaming: Renaming? = none
 
 // Where the pencil was last turned away, if nothing has changed since.

@@ -44,7 +44,8 @@ pub view Help(on.close) {
     </p>
     <h3>"Trying a guess in pencil"</h3>
     <p>
-      <b>"Pencil"</b>" (P) opens a try. Your marks so far are ink, and new ones are in pencil, which is "
+      <b>"Pencil"</b>
+      " (P) opens a try. Your marks so far are ink, and new ones are in pencil, which is "
       "shaded and sounds softer. It goes only where there's no ink. The oldest pencil mark is the guess, "
       "and wears a question mark. There are no hints until you end the try, in one of three ways."
     </p>

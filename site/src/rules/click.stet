@@ -4,33 +4,40 @@ import ./sheet { Place }
 import ./trick { Trick }
 import ./work { Work }
 
-// A click named the trick at `place`, and so rubbed out the name that its bar had. If that was in
-// pencil, `rank` is how many pencil marks were older.
-pub data Renaming { place: Place, old_name: Trick, rank: Size? }
+// A click named the trick at `place`, and so rubbed out any name that its bar had `before`.
+pub type Renaming { place: Place, before: Work }
+  claim @place.bar < @before.sheet.clues.size
 
 // Once for yes, twice for no, and a third time to rub it out. A trick is named on its way to being
-// crossed out, so the click that crosses it out puts the old name back. `previous` is what the last
-// click returned, if nothing has changed since.
+// crossed out, so the click that crosses it out first takes that back, which gives the old name its
+// old age too. `previous` is what the last click returned, if nothing has changed since.
 pub fn click(edit work: Work, place: Place, previous: Renaming?) -> Renaming? {
   require place.bar < work.sheet.clues.size
+  claim if old work.is_trying() { work.is_trying() and work.ink() == old work.ink() }
 
   mark = work.sheet.mark(place).next()
-  renaming = if mark == :yes { renaming_by(work, place) } else { none }
-  work.write(place, mark)
-  if mark == :no and previous is some(earlier) and earlier.place == place {
-    old_place = Place { bar: place.bar, cell: :trick(earlier.old_name) }
-    work.write(old_place, :yes)
-    if earlier.rank is some(rank) { work.backdate(old_place, rank) }
+  renaming = if mark == :yes and place.cell is :trick(_) {
+    Renaming { place, before: work }
+  } else {
+    none
   }
 
+  if mark == :no
+      and previous is some(earlier)
+      and earlier.place == place
+      and marked(earlier.before, place, :yes) == work {
+    work = earlier.before
+  }
+
+  work.write(place, mark)
   renaming
 }
 
-fn renaming_by(work: Work, place: Place) -> Renaming? {
-  if place.cell is not :trick(_) { return none }
-  old_name = try work.sheet.notes[place.bar].named
-  rank = work.pencil().find(Place { bar: place.bar, cell: :trick(old_name) })
-  Renaming { place, old_name, rank }
+fn marked(take work: Work, place: Place, mark: Mark) -> Work {
+  require place.bar < work.sheet.clues.size
+
+  work.write(place, mark)
+  work
 }
 
 pub proof fn two_clicks_only_cross_out(before: Work, bar: Size, trick: Trick, previous: Renaming?) {
@@ -43,6 +50,20 @@ pub proof fn two_clicks_only_cross_out(before: Work, bar: Size, trick: Trick, pr
     if other.bar < before.sheet.clues.size {
       clicked_twice(before, place, previous).sheet.mark(other)
         == if other == place { Mark.no } else { before.sheet.mark(other) }
+    }
+  }
+
+  // In a try, every pencil mark has its old age, and the cross is the newest.
+  claim if before.is_trying() {
+    clicked_twice(before, place, previous).pencil() == before.pencil() + [place]
+  }
+
+  prove marked(before, place, :yes).sheet.mark(place) == :yes
+  prove clicked_twice(before, place, previous) == marked(before, place, :no)
+  prove marked(before, place, :no).sheet.mark(place) == :no
+  prove every other: Place {
+    if other.bar < before.sheet.clues.size and other != place {
+      marked(before, place, :no).sheet.mark(other) == before.sheet.mark(other)
     }
   }
 }

@@ -69,6 +69,8 @@ pub type Notes {
   pub readonly named: Trick? = none,
   crossed_out: [Bool; 4] = [false; 4],
 }
+  // No cross hides under a name, so a name that's replaced leaves a blank.
+  claim if @named is some(trick) { not @crossed_out[Int(trick)] }
 
 pub fn Notes.new(taps: Rhythm = Rhythm {}, knocks: Rhythm = Rhythm {}) -> Notes {
   Notes { dancer: Line { hits: taps }, broom: Line { hits: knocks } }
@@ -99,7 +101,7 @@ pub fn Notes.write(edit self, cell: Cell, mark: Mark) {
   claim every trick: Trick {
     other = Cell.trick(trick)
     is_renamed = cell is :trick(_) and mark == :yes and old @named == trick
-    other == cell or is_renamed or @mark(other) == old @mark(other)
+    other == cell or @mark(other) == if is_renamed { Mark.blank } else { old @mark(other) }
   }
 
   // Notes that were true of an exchange still are, if the new mark is.

@@ -66,7 +66,11 @@ fn printed_notes(clues: [Clues], bar: Size) -> Notes {
   Notes(taps: taps, knocks: knocks)
 }
 
-pub fn Sheet.mark(self, place: Place) -> Mark { @notes[place.bar].mark(place.cell) }
+pub fn Sheet.mark(self, place: Place) -> Mark {
+  require place.bar < @clues.size
+
+  @notes[place.bar].mark(place.cell)
+}
 
 // Whether one place is a beat of a reply, and the other is where the next bar borrows it.
 pub spec fn Sheet.lends_to(self, from: Place, to: Place) -> Bool {
@@ -79,6 +83,7 @@ pub spec fn Sheet.lends_to(self, from: Place, to: Place) -> Bool {
 
 // A borrowed beat is on the sheet twice. This is its other place.
 pub fn Sheet.twin(self, place: Place) -> Place? {
+  require place.bar < @clues.size
   claim every other: Place {
     if place.bar < @clues.size {
       (result == other) == (@lends_to(place, other) or @lends_to(other, place))
@@ -102,6 +107,10 @@ pub fn Sheet.twin(self, place: Place) -> Place? {
 
 // Both ends of a borrowed beat are one mark, which goes by its place in the reply.
 pub fn Sheet.first_end(self, place: Place) -> Place {
+  require place.bar < @clues.size
+  claim @lends_to(result, place)
+    or (result == place and every from: Place { not @lends_to(from, place) })
+
   if @twin(place) is some(twin) and twin.bar < place.bar { twin } else { place }
 }
 
@@ -118,10 +127,14 @@ pub fn Sheet.are_tied(self, one: Place, other: Place) -> Bool {
 
 // Whether the place came filled in, and so can't be changed.
 pub fn Sheet.is_printed(self, place: Place) -> Bool {
+  require place.bar < @clues.size
+
   @is_known_hit(place) or (@twin(place) is some(twin) and @is_known_hit(twin))
 }
 
 fn Sheet.is_known_hit(self, place: Place) -> Bool {
+  require place.bar < @clues.size
+
   place.cell is :beat(voice, beat) and @clues[place.bar].about(voice).known_hits.has(beat)
 }
 
@@ -143,7 +156,7 @@ pub fn Sheet.write(edit self, place: Place, mark: Mark) {
       other = Place { bar, cell: :trick(trick) }
       is_renamed =
         bar == place.bar and place.cell is :trick(_) and mark == :yes and old @mark(other) == :yes
-      other == place or is_renamed or @mark(other) == old @mark(other)
+      other == place or @mark(other) == if is_renamed { Mark.blank } else { old @mark(other) }
     }
   }
 

@@ -1,9 +1,10 @@
 // The player's work on a night: the marks in ink, and any try in pencil. Only `ink_if_solved`
 // is told the answer.
 import ./argument { Exchange }
-import ./clash { first_clash }
+import ./clash { Clash, first_clash }
 import ./notes { Mark }
 import ./sheet { Place, Sheet }
+import ./trick { Trick }
 
 // `ink` is the sheet as it was when the try was opened. `pencil` has the first end of each mark
 // that has been made since, from the oldest to the newest.
@@ -11,6 +12,37 @@ data Trial { ink: Sheet, pencil: List<Place> = [] }
 
 // `sheet` has the ink and the pencil together.
 pub type Work { pub readonly sheet: Sheet, trial: Trial? = none }
+  claim if @trial is some(trial) { trial.lies_under(@sheet) and trial.lists_pencil_on(@sheet) }
+
+// Pencil covers no ink, and is on no trick of a bar that's named in ink.
+spec fn Trial.lies_under(self, sheet: Sheet) -> Bool {
+  @ink.clues == sheet.clues and every place: Place {
+    if place.bar < sheet.clues.size and is_taken(@ink, place) {
+      sheet.mark(place) == @ink.mark(place)
+    }
+  }
+}
+
+// Every pencil mark has an age, and nothing else has.
+spec fn Trial.lists_pencil_on(self, sheet: Sheet) -> Bool {
+  every place: Place {
+    @pencil.has(place)
+      == (place.bar < sheet.clues.size
+        and sheet.first_end(place) == place
+        and sheet.mark(place) != @ink.mark(place))
+  }
+}
+
+fn is_taken(ink: Sheet, place: Place) -> Bool {
+  require place.bar < ink.clues.size
+  claim result
+    == (ink.mark(place) != :blank
+      or (place.cell is :trick(_) and any trick: Trick {
+        ink.mark(Place { bar: place.bar, cell: :trick(trick) }) == :yes
+      }))
+
+  ink.mark(place) != :blank or (place.cell is :trick(_) and ink.notes[place.bar].named is not none)
+}
 
 // All of the sheet's marks are in ink.
 pub fn Work.new(take sheet: Sheet) -> Work { Work { sheet } }
@@ -34,48 +66,135 @@ pub fn Work.is_guess(self, place: Place) -> Bool { @guess() == @sheet.first_end(
 
 // Whether a try is open, and ink keeps its pencil from this place.
 pub fn Work.refuses(self, place: Place) -> Bool {
-  trial = @trial else return false
-  trial.ink.mark(place) != :blank
-    or (place.cell is :trick(_) and trial.ink.notes[place.bar].named is not none)
+  require place.bar < @sheet.clues.size
+
+  @trial is some(trial) and is_taken(trial.ink, place)
 }
 
 pub fn Work.open_try(edit self) {
+  claim @is_trying() and @sheet == old @sheet
+  claim if old @is_trying() { self == old self } else { @ink() == @sheet and @pencil().is_empty() }
+
   if not @is_trying() { @trial = Trial { ink: @sheet } }
 }
 
 // The mark is in pencil if a try is open, and otherwise in ink.
 pub fn Work.write(edit self, place: Place, mark: Mark) {
   require place.bar < @sheet.clues.size
+  claim never panics
+  claim @is_trying() == old @is_trying()
+
+  // While a try is open, no ink changes.
+  claim if @is_trying() { @ink() == old @ink() }
+
+  // Unless it's refused, it's marked just as it would be with no try.
+  claim if old @refuses(place) {
+    self == old self
+  } else {
+    @sheet == written(old @sheet, place, mark)
+  }
+
+  // The marks that are still there keep their order, and a new one comes after them.
+  spec was_blank = (old @sheet).mark(place) == :blank
+  claim @pencil()
+    == (old @pencil()).filter(it => @sheet.mark(it) != :blank)
+      + if @is_trying() and was_blank and @sheet.mark(place) != :blank {
+        [@sheet.first_end(place)]
+      } else {
+        []
+      }
+
+  // A rest or a cross on a blank is the newest mark, and costs no other its age.
+  claim if @is_trying() and was_blank and mark == :no and not old @refuses(place) {
+    @pencil() == old @pencil() + [@sheet.first_end(place)]
+  }
+
+  // So the guess never moves from a cell that's still marked.
+  claim if old @guess() is some(guess) and @sheet.mark(guess) != :blank { @guess() == guess }
 
   if @refuses(place) { return }
+  is_new = @sheet.mark(place) == :blank and mark != :blank
+  spec before = @sheet
+  spec end = @sheet.first_end(place)
+  prove end.bar < @sheet.clues.size
+    and @sheet.first_end(end) == end
+    and @sheet.mark(end) == @sheet.mark(place)
   @sheet.write(place, mark)
   if edit @trial is some(trial) {
+    prove every other: Place {
+      if other.bar < @sheet.clues.size { @sheet.first_end(other) == before.first_end(other) }
+    }
+
+    prove @sheet.mark(end) == mark and trial.ink.mark(end) == :blank
+    prove every other: Place {
+      if other.bar < @sheet.clues.size and before.first_end(other) == other and other != end {
+        @sheet.mark(other) == before.mark(other)
+          or (@sheet.mark(other) == :blank and trial.ink.mark(other) == :blank)
+      }
+    }
+
+    prove every other in trial.pencil {
+      other.bar < @sheet.clues.size and trial.ink.mark(other) == :blank
+    }
+
+    spec older = trial.pencil
+    if is_new and mark == :no {
+      prove every other in older { other != end and @sheet.mark(other) == before.mark(other) }
+      proof filter_all(older, it => @sheet.mark(it) != :blank)
+    }
+
     trial.pencil.retain(it => @sheet.mark(it) != :blank)
-    end = @sheet.first_end(place)
-    if mark != :blank and not trial.pencil.has(end) { trial.pencil.push(end) }
+    prove if is_new and mark == :no { trial.pencil == older }
+    prove every other: Place {
+      trial.pencil.has(other) == (older.has(other) and @sheet.mark(other) != :blank)
+    }
+
+    prove if older.first() is some(guess) and @sheet.mark(guess) != :blank {
+      trial.pencil.first() == guess
+    }
+
+    if is_new { trial.pencil.push(@sheet.first_end(place)) }
   }
 }
 
-// Moves a pencil mark back to where it once stood among the others.
-pub fn Work.backdate(edit self, place: Place, rank: Size) {
-  if edit @trial is some(trial) and trial.pencil.find(place) is some(at) and rank < at {
-    trial.pencil.insert(rank, trial.pencil.remove(at))
-  }
+spec fn written(before: Sheet, place: Place, mark: Mark) -> Sheet {
+  var sheet = before
+  sheet.write(place, mark)
+  sheet
 }
 
-pub fn Work.ink_in(edit self) { @trial = none }
+pub fn Work.ink_in(edit self) {
+  claim not @is_trying() and @sheet == old @sheet
+
+  @trial = none
+}
 
 pub fn Work.ink_if_solved(edit self, answer: [Exchange]) {
+  // Short of solving the night, the answer makes no difference.
+  claim self == if old @sheet.spells_out(answer) { Work(old @sheet) } else { old self }
+
   if @sheet.spells_out(answer) { @ink_in() }
 }
 
-pub fn Work.drop_try(edit self) { self = Work(@ink()) }
+pub fn Work.drop_try(edit self) {
+  claim not @is_trying() and @sheet == old @ink()
+
+  self = Work(@ink())
+}
+
+fn has_clash(sheet: Sheet, bar: Size) -> Bool {
+  claim result == any clash: Clash { clash.is_real(sheet.clues[bar], sheet.notes[bar]) }
+
+  first_clash(sheet.clues[bar], sheet.notes[bar]) is not none
+}
 
 // Whether the pencil has brought a clash to a bar that has none in ink alone.
 pub fn Work.can_rule_out(self) -> Bool {
-  for bar, clues in @sheet.clues {
-    is_clashing = first_clash(clues, @sheet.notes[bar]) is not none
-    if is_clashing and first_clash(clues, @ink().notes[bar]) is none { return true }
+  claim result
+    == any bar in 0..@sheet.clues.size { has_clash(@sheet, bar) and not has_clash(@ink(), bar) }
+
+  for bar in 0..@sheet.clues.size {
+    if has_clash(@sheet, bar) and not has_clash(@ink(), bar) { return true }
   }
 
   false
@@ -83,6 +202,20 @@ pub fn Work.can_rule_out(self) -> Bool {
 
 // It trusts that the clash follows from the guess.
 pub fn Work.rule_out(edit self) {
+  claim if old @can_rule_out() { not @is_trying() } else { self == old self }
+
+  // The ink gains the opposite of the guess, at both ends if it's borrowed, and nothing else.
+  claim every place: Place {
+    if old @can_rule_out() and place.bar < @sheet.clues.size {
+      if old @is_guess(place) {
+        old @ink().mark(place) == :blank
+          and @sheet.mark(place) == if old @sheet.mark(place) == :yes { Mark.no } else { Mark.yes }
+      } else {
+        @sheet.mark(place) == old @ink().mark(place)
+      }
+    }
+  }
+
   if not @can_rule_out() { return }
   guess = @guess() else panic("a clash that ink doesn't have needs a pencil mark")
   opposite = @sheet.mark(guess).opposite()
