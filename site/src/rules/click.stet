@@ -59,8 +59,6 @@ pub proof fn two_clicks_only_cross_out(before: Work, bar: Size, trick: Trick, pr
   }
 
   prove marked(before, place, :yes).sheet.mark(place) == :yes
-  prove clicked_twice(before, place, previous) == marked(before, place, :no)
-  prove marked(before, place, :no).sheet.mark(place) == :no
   prove every other: Place {
     if other.bar < before.sheet.clues.size and other != place {
       marked(before, place, :no).sheet.mark(other) == before.sheet.mark(other)

@@ -219,6 +219,20 @@ pub fn Work.rule_out(edit self) {
   if not @can_rule_out() { return }
   guess = @guess() else panic("a clash that ink doesn't have needs a pencil mark")
   opposite = @sheet.mark(guess).opposite()
+  spec before = @sheet
+  prove @pencil().has(guess)
+  prove guess.bar < before.clues.size and not is_taken(@ink(), guess) and opposite != :blank
+  prove every place: Place {
+    if place.bar < before.clues.size and before.first_end(place) == guess {
+      before.mark(place) == before.mark(guess) and @ink().mark(place) == :blank
+    }
+  }
+
   @drop_try()
   @write(guess, opposite)
+  prove every place: Place {
+    if place.bar < before.clues.size and before.first_end(place) == guess {
+      @sheet.mark(place) == opposite
+    }
+  }
 }
