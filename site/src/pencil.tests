@@ -129,3 +129,12 @@ test "a solved night takes no try" {
   tab.click("Undo")
   expect tricks(tab, 2) == "????"
 }
+
+test "a refusal is left behind with its night, even for a shorter one that has a try open" {
+  tab = open_tab(monday)
+  click_all(tab, ["Pencil", "Sunday", "Pencil", beat(6, "broom", 1)])
+  expect tab.has_text(role(:status), "the broom's beat 1 is a known hit")
+  tab.click("Monday")
+  expect tab.texts(role(:status))
+    == ["A try is open, and your first mark in pencil will be the guess."]
+}
