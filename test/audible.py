@@ -70,7 +70,7 @@ def peaks(tab, act):
 
 
 def check_pencil(tab):
-    """Bar 1 has a pencil tap on 5 beside an inked one on 7, and a pencil knock on 2 beside one on 3."""
+    """Compares a pencil tap on 5 with the inked one on 7, and a knock on 2 with the one on 3."""
     tab.click("#pencil")
     [marked_tap] = peaks(tab, lambda: tab.click("#beat-1-dancer-5"))
     [marked_knock] = peaks(tab, lambda: tab.click("#beat-1-broom-2"))

@@ -245,7 +245,7 @@ def open_try(tab, guess):
 
 
 def check_pencil(tab, where):
-    """Pencil has to look unlike ink, a known hit and a supposed mark, and the guess unlike pencil."""
+    """Pencil has to look unlike ink, known hits and supposed marks, and the guess to stand out."""
     bar = Scene(tab, "#bar-1")
     boxes = [tab.boxes(target)[0] for target, _ in PENCIL]
     is_guess = [bool(tab.texts(f"{target}.guess")) for target, _ in PENCIL]

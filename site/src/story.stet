@@ -22,7 +22,8 @@ pub fn chapter_for(day: Day) -> Chapter {
     :wednesday => Chapter {
       title: "He's been practicing",
       opening: "The replies are getting crisper. The cat has moved to the far end of the chair.",
-      advice: "When you're stuck, press Pencil, try a trick and follow its threads. If it clashes, rule it out.",
+      advice: "When you're stuck, press Pencil, try a trick and follow its threads. If it "
+        + "clashes, rule it out.",
       ending: "Lottie writes his last reply on her cuff, so as not to forget it.",
     }
     :thursday => Chapter {
@@ -40,7 +41,8 @@ pub fn chapter_for(day: Day) -> Chapter {
     :saturday => Chapter {
       title: "A better broom",
       opening: "He was seen at the hardware store, testing handles against the ceiling.",
-      advice: "You may have to try a single beat. Press Pencil, see where it leads, and rule it out if it clashes.",
+      advice: "You may have to try a single beat. Press Pencil, see where it leads, and rule "
+        + "it out if it clashes.",
       ending: "Across the street, somebody opens a window and applauds.",
     }
     :sunday => Chapter {

@@ -45,8 +45,8 @@ pub view Help(on.close) {
     <h3>"Trying a guess in pencil"</h3>
     <p>
       <b>"Pencil"</b>
-      " (P) opens a try. Your marks so far are ink, and new ones are in pencil, which is "
-      "shaded and sounds softer. It goes only where there's no ink. The oldest pencil mark is the guess, "
+      " (P) opens a try. Your marks so far are ink, and new ones are in pencil, which is shaded "
+      "and sounds softer. It goes only where there's no ink. The oldest pencil mark is the guess, "
       "and wears a question mark. There are no hints until you end the try, in one of three ways."
     </p>
     <ul class="endings">
@@ -54,8 +54,8 @@ pub view Help(on.close) {
       <li><b>"Drop it"</b>" (D) rubs out the pencil."</li>
       <li>
         <b>"Rule it out"</b>
-        " (R) rubs out the pencil, and inks the opposite of the guess. It needs a clash in a bar that "
-        "has none in ink alone, and it trusts your reasoning."
+        " (R) rubs out the pencil, and inks the opposite of the guess. It needs a clash in a "
+        "bar that has none in ink alone, and it trusts your reasoning."
       </li>
     </ul>
     <div class="wide-only">
