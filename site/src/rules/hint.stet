@@ -30,16 +30,12 @@ pub fn hint_for(sheet: Sheet, answer: [Exchange]) -> Hint? {
   }
 
   for bar, notes in sheet.notes {
-    if all_cells.first_where(cell => is_wrong(notes, cell, answer[bar])) is some(cell) {
+    if all_cells.first_where(cell => notes.is_wrong(cell, answer[bar])) is some(cell) {
       return :mistake(Place { bar, cell })
     }
   }
 
   :step(try next_step(sheet, :try_beats))
-}
-
-fn is_wrong(notes: Notes, cell: Cell, exchange: Exchange) -> Bool {
-  not notes.mark(cell).allows(cell.is_true_of(exchange))
 }
 
 pub fn Hint.bar(self) -> Size {

@@ -126,6 +126,10 @@ pub fn Notes.is_open(self, cell: Cell) -> Bool {
   @mark(cell) == :blank and not (cell is :trick(_) and @named is not none)
 }
 
+pub fn Notes.is_wrong(self, cell: Cell, exchange: Exchange) -> Bool {
+  not @mark(cell).allows(cell.is_true_of(exchange))
+}
+
 // Whether every mark is true of the exchange.
 pub spec fn Notes.agree_with(self, exchange: Exchange) -> Bool {
   (every beat: Beat { @line(:dancer).mark(beat).allows(exchange.taps.has(beat)) })
