@@ -6,11 +6,13 @@ limits site
 
   // Listening gives nothing away. Only the game can get at an answer, or at a step toward one.
   only site/src/game may use site/src/rules/setter.stet, site/src/rules/hint.hint_for
+  only site/src/game may use site/src/rules/check.count_wrong
+  only site/src/dock may use site/src/game.wrong_count
   only site/src/rules/ may use site/src/rules/reasoner.stet, site/src/rules/puzzle.stet
   only site/src/dock, site/src/board/ may use site/src/game.hint, site/src/game.is_hinted
 
   // Nor can the sound's code get the game to fill the answer in, or try marks until it's solved.
-  only site/src/dock, site/src/commands may use site/src/game.advance_hint
+  only site/src/dock, site/src/commands may use site/src/game.advance_hint, site/src/game.check
   only site/src/dock, site/src/commands may use site/src/game.ink_in, site/src/game.drop_try
   only site/src/dock, site/src/commands may use site/src/game.open_try, site/src/game.rule_out
   only site/src/app may use site/src/commands.press

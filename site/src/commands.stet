@@ -3,11 +3,22 @@ import widgets/shortcuts { Command }
 import ./game
 import ./sound/playback
 
-pub type Action = listen | hint | open_try | ink_in | drop_try | rule_out | undo | redo | mute
+pub type Action =
+  | listen
+  | hint
+  | check
+  | open_try
+  | ink_in
+  | drop_try
+  | rule_out
+  | undo
+  | redo
+  | mute
 
 pub const page_keys: List<Command<Action>> = [
   Command { id: Action.listen, label: "Listen, or stop", keys: "l" },
   Command { id: Action.hint, label: "Show a hint, then follow it", keys: "h" },
+  Command { id: Action.check, label: "Check: count the wrong marks", keys: "c" },
   Command { id: Action.open_try, label: "Pencil: open a try", keys: "p" },
   Command { id: Action.ink_in, label: "Ink it in", keys: "i" },
   Command { id: Action.drop_try, label: "Drop it", keys: "d" },
@@ -32,6 +43,7 @@ fn run_one_of(commands: [Command<Action>], event: KeyEvent) {
   match chosen {
     :listen => playback.toggle(playback.playing else :whole_night)
     :hint => game.advance_hint()
+    :check => game.check()
     :open_try => game.open_try()
     :ink_in => game.ink_in()
     :drop_try => game.drop_try()

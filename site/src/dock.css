@@ -71,6 +71,7 @@
   outline-offset: -2px;
 }
 
+.count,
 .trying .message b {
   color: var(--text);
 }

@@ -38,6 +38,7 @@ pub view Dock() {
       } else {
         <HintButton/>
         <button id="pencil" on.click={game.open_try()}><Icon name={icons.pencil}/>"Pencil"</button>
+        <button on.click={game.check()}><Icon name={icons.check}/>"Check"</button>
       }
       <div class="edits">
         <EditButton
@@ -110,6 +111,8 @@ view Message() {
     </button>
   } else if game.is_trying {
     <TryMessage/>
+  } else if game.wrong_count is some(count) {
+    <CountMessage count={count}/>
   } else if game.sheet.first_clash() is some((bar, clash)) {
     <p class="clash">{words.report(bar, clash)}</p>
   } else if game.is_untouched {
@@ -121,6 +124,16 @@ view Message() {
       "{game.sheet.count_named()} of {game.sheet.notes.size} tricks named. Nothing clashes so far."
     </p>
   }
+}
+
+view CountMessage(count: Size) {
+  <p>
+    <b class="count">{words.report_count(count)}</b>
+    if game.sheet.first_clash() is some((bar, clash)) {
+      " "
+      <span class="clash">{words.report(bar, clash)}</span>
+    }
+  </p>
 }
 
 // A refusal goes beside a clash's words, and never in their place.

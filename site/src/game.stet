@@ -3,6 +3,7 @@ import router
 import storage
 import extra/undo
 import widgets/dialog
+import ./rules/check { count_wrong }
 import ./rules/click { Renaming, click }
 import ./rules/hint { hint_for }
 import ./rules/night { Night, address_of }
@@ -41,6 +42,10 @@ pub var refused: Place? = none
 var wants_hint = false
 pub live hint = if @wants_hint and not @is_solved { hint_for(@sheet, @puzzle.answer) } else { none }
 
+// The count is worked out from the marks that are showing, so it can't be out of date.
+var wants_count = false
+pub live wrong_count = if @wants_count { count_wrong(@work, @puzzle.answer) } else { none }
+
 fn address_part(name: Str) -> Text { router.query(name) else "" }
 
 // Once the address names the night, it opens the same puzzle for anyone, whatever is marked later.
@@ -71,6 +76,7 @@ fn take_up_work() {
   @renaming = none
   @refused = none
   @wants_hint = false
+  @wants_count = false
   ask_to_start_over.stop()
   stop_band()
 }
@@ -130,7 +136,13 @@ pub fn advance_hint() {
     change(it => it = Work(followed))
   } else {
     @wants_hint = true
+    @wants_count = false
   }
+}
+
+pub fn check() {
+  @wants_hint = false
+  @wants_count = true
 }
 
 // Turning a phone moves the bar. The height is left out, since a phone changes it as it's scrolled.
@@ -194,7 +206,11 @@ fn change(make_change: fn(edit Work)) {
 fn save(changed: Work) {
   @wants_hint = false
   @refused = none
-  if changed != @work { @renaming = none }
+  if changed != @work {
+    @renaming = none
+    @wants_count = false
+  }
+
   (tonight, solves) = (@night, changed.sheet.spells_out(@puzzle.answer))
   @saved.change(it => it.record(tonight, changed, solves))
   @own_work = changed

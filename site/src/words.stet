@@ -51,6 +51,12 @@ pub fn describe_guess(guess: Place, sheet: Sheet) -> Text {
 
 pub fn report(bar: Size, clash: Clash) -> Text { "In bar {bar + 1}, {complaint(clash)}." }
 
+pub table report_count(wrong_marks: Size) -> Text {
+  0    => "Nothing is wrong so far."
+  1    => "1 mark is wrong."
+  else => "{wrong_marks} marks are wrong."
+}
+
 // What's wrong, as a clause that can end a sentence.
 pub fn complaint(clash: Clash) -> Text {
   match clash {
