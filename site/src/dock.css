@@ -38,6 +38,11 @@
   color: var(--clash);
 }
 
+/* If the two don't fit on one line, the count has a line to itself. */
+.count + .clash {
+  display: inline-block;
+}
+
 .buttons {
   display: flex;
   flex-wrap: wrap;
@@ -110,6 +115,25 @@
   .edits button {
     width: 2.2rem;
     padding: 0;
+  }
+}
+
+/* Buttons are larger under a finger, and a second row would cover a bar on a sideways phone. */
+@media (pointer: coarse) and (min-width: 721px) {
+  .buttons > button,
+  .edits button {
+    padding-inline: 0.45rem;
+  }
+
+  .edits button {
+    min-width: 2.75rem;
+  }
+}
+
+/* On the narrowest phones, this saves a third row. */
+@media (max-width: 359px) {
+  .buttons > button {
+    padding-inline: 0.25rem;
   }
 }
 

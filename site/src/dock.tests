@@ -23,7 +23,8 @@ test "opening a try hands on the focus from a button that goes" {
   set_time_limit(120s)
   tab = open_monday()
   tab.press("h")
-  (button, key) = each(("Pencil", "enter"), ("Fill it in", "p"), ("Put the hint away", "p"))
+  (button, key) =
+    each(("Pencil", "enter"), ("Check", "p"), ("Fill it in", "p"), ("Put the hint away", "p"))
   tab.press_in(button, key)
   expect tab.is_focused("Ink it in")
 }

@@ -1,5 +1,5 @@
 import test_tabs { BoundingBox, BrowserTab, css, open_blank_tab, open_tab, wait }
-import ./player { Ear, beat, solve_monday, trick, way_to_guess }
+import ./player { Ear, beat, row, solve_monday, trick, way_to_guess }
 import ./sound/speaker { Speaker }
 
 with test_tabs, Speaker = Ear {}
@@ -72,7 +72,7 @@ fn tap_all(tab: BrowserTab, targets: [Text]) {
 
 // Whether the bar can be in view with the clash's words and the buttons, and nothing covers
 // another.
-fn shows_try_with(tab: BrowserTab, bar: Int, width: Int, height: Int) -> Bool {
+fn shows_dock_with(tab: BrowserTab, bar: Int, width: Int, height: Int) -> Bool {
   tab.scroll_by(css("html"), 0.0, tab.bounding_box(css("#bar-{bar}")).y - 8.0)
   wait(1s)
   clues = tab.bounding_boxes(css("#bar-{bar} :is(.bar-button, .beats, .total, .trick)"))
@@ -93,7 +93,7 @@ test "on a phone, either way up, a try's buttons and its clash fit in view with 
   tab.resize(width, height)
   tab.visit("/?week=1&day=wednesday")
   tap_all(tab, way_to_guess() + [beat(1, "broom", 3)])
-  expect tab.is_enabled("Rule it out") and shows_try_with(tab, 1, width, height)
+  expect tab.is_enabled("Rule it out") and shows_dock_with(tab, 1, width, height)
 
   // A broken thread has the most words, and a refusal adds to them.
   tap_all(tab, [beat(1, "broom", 3), trick(1, "invert"), beat(1, "dancer", 2)])
@@ -101,7 +101,76 @@ test "on a phone, either way up, a try's buttons and its clash fit in view with 
     css(".message"),
     "is in ink. In bar 1, a thread breaks, since in an inversion",
   )
-  for bar in 1..=3 { expect shows_try_with(tab, bar, width, height) }
+  for bar in 1..=3 { expect shows_dock_with(tab, bar, width, height) }
+}
+
+fn shows_count_with(tab: BrowserTab, bar: Int, width: Int, height: Int) -> Bool {
+  if not shows_dock_with(tab, bar, width, height) { return false }
+  count = tab.bounding_box(css(".count"))
+  others = tab.bounding_boxes(css("#bar-{bar} :is(.beats, .tricks), .dock :is(.clash, button)"))
+  is_inside(count, width, height) and not others.any(box => box.overlaps(count))
+}
+
+// The first Sunday's answer, as each bar's taps and knocks.
+const sunday_rows: List<(Text, Text)> = [
+  (".xx....x", "..x.x..."),
+  ("x....xx.", ".xxxx..x"),
+  (".xxx.x..", "..x.xxx."),
+  ("xxx..x.x", ".xxx..x."),
+  ("..x.x.x.", "...x.x.x"),
+  ("...xx..x", "x..xx..."),
+]
+
+fn mark_opposite(tab: BrowserTab, bar: Int, voice: Str, answer: Str) {
+  shown = row(tab, bar, voice)
+  for at in 0..8 {
+    if shown[at] == '?' {
+      tab.press_in(beat(bar, voice, at + 1), if answer[at] == 'x' { "." } else { "x" })
+    }
+  }
+}
+
+test "on a phone, either way up, Check, its count and a clash fit in view with a whole bar" {
+  set_time_limit(240s)
+  tab = open_blank_tab()
+  tab.add_touch_screen()
+  tab.visit("/?week=1&day=sunday")
+  for at, (taps, knocks) in sunday_rows {
+    mark_opposite(tab, at + 1, "dancer", taps)
+    mark_opposite(tab, at + 1, "broom", knocks)
+  }
+
+  for (width, height) in [(667, 320), (360, 640)] {
+    tab.resize(width, height)
+    tab.reload()
+    tab.tap("Check")
+    expect tab.texts(css(".count")) == ["69 marks are wrong."]
+    expect shows_count_with(tab, 1, width, height)
+  }
+}
+
+test "on a phone, either way up, the count fits with the longest clash and any bar" {
+  set_time_limit(120s)
+  (width, height) = each((667, 320), (360, 640))
+  tab = open_blank_tab()
+  tab.add_touch_screen()
+  tab.resize(width, height)
+  tab.visit("/?week=1&day=wednesday")
+  tap_all(tab, [beat(1, "dancer", 2), beat(1, "broom", 2), trick(1, "invert"), "Check"])
+  expect tab.has_text(css(".message"), "wrong. In bar 1, a thread breaks, since in an inversion")
+  for bar in 1..=3 { expect shows_count_with(tab, bar, width, height) }
+}
+
+test "the dock's buttons keep to one row, or two on an upright phone, even under a finger" {
+  set_time_limit(120s)
+  tab = open_blank_tab()
+  if each(false, true) { tab.add_touch_screen() }
+  tab.visit("/")
+  for width in [320, 360, 667, 721, 769, 1041, 1141] {
+    tab.resize(width, 640)
+    tops = Set.of(tab.bounding_boxes(css(".buttons button")).map(box => box.y.to_int()))
+    expect tops.size == if width <= 360 { 2 } else { 1 }
+  }
 }
 
 test "on an upright phone, no trick covers a ribbon, whichever half it leaves from" {
