@@ -42,12 +42,19 @@ pub view Help(on.close) {
       "Tricks work the same way: once to name one, and twice to cross it out. "
       "A right click goes straight to a rest or a cross. Those are only notes, so you can leave them out."
     </p>
+    <h3>"Checking your marks"</h3>
+    <p>
+      <b>"Check"</b>
+      " (C) says how many of your marks are wrong, but not which. Rests and crosses count too, "
+      "blanks don't, and both ends of a borrowed beat are one mark."
+    </p>
     <h3>"Trying a guess in pencil"</h3>
     <p>
       <b>"Pencil"</b>
       " (P) opens a try. Your marks so far are ink, and new ones are in pencil, which is shaded "
       "and sounds softer. It goes only where there's no ink. The oldest pencil mark is the guess, "
-      "and wears a question mark. There are no hints until you end the try, in one of three ways."
+      "and wears a question mark. There are no hints or checks until you end the try, in one of "
+      "three ways."
     </p>
     <ul class="endings">
       <li><b>"Ink it in"</b>" (I) turns the pencil to ink."</li>

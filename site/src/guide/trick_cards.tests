@@ -85,6 +85,14 @@ test "the rules explain the pencil, and list its keys" {
   }
 }
 
+test "the rules explain Check, and list its key" {
+  tab = open_tab("/")
+  tab.click("How to play")
+  expect tab.has_text(role(:dialog), "Check (C) says how many of your marks are wrong")
+  expect tab.has_text(role(:dialog), "There are no hints or checks until you end the try")
+  expect tab.texts(css("dialog dl > *")).join(" ").contains("Check: count the wrong marks C")
+}
+
 test "a night's advice states the rule that it brings in" {
   (day, rule) = each(
     ("monday", "They strike together on the sparks and nowhere else"),
