@@ -1,5 +1,5 @@
-// Plays the first Monday at random, beside a plain model of the pencil that shares no code with the
-// rules. Only which bars clash is taken from the page.
+// Plays the first Monday at random, beside a plain model of the pencil and Check that shares no
+// code with the rules. Only which bars clash is taken from the page.
 import random
 import test_tabs { BrowserTab, css, open_tab }
 import ./player { Ear, clear_night, guess_on, is_trying, marks_on, pencil_on }
@@ -9,6 +9,7 @@ with test_tabs, Speaker = Ear {}
 
 // A cell is a position in this text, which has each bar's taps, knocks and tricks in turn.
 const known = "X??X????" + "??X????X" + "????" + "???X????" + "??X?????" + "????"
+const answer = "xx.x..x." + ".xx.x..x" + "x..." + "x..xxx.x" + "x.xxx..x" + ".x.."
 
 // Only these are marked, so that they often clash and are come back to. Cells 12 and 20 are one
 // borrowed beat.
@@ -115,18 +116,28 @@ fn Model.check(self, tab: BrowserTab) {
   if @is_open { expect tab.is_enabled("Rule it out") == @has_new_clash(tab) }
 }
 
+fn Model.count_in_words(self) -> Text {
+  marked = @cells().filter(it => it == ends_of(it)[0] and @entries[it].letter is 'x' | '.')
+  wrong = marked.count(it => @entries[it].letter != answer[it])
+  match wrong {
+    0 => "Nothing is wrong so far."
+    1 => "1 mark is wrong."
+    else => "{wrong} marks are wrong."
+  }
+}
+
 type Move = click | key(Text) | undo | other_tab | reload | start_over
 
 const moves: List<Move> = List.filled(10, Move.click)
   + ["p", "i", "d", "r", "r", "r"].map(key => Move.key(key))
   + [Move.undo, Move.undo, Move.other_tab, Move.reload, Move.start_over]
 
-test "random marks, tries, Undos, reloads and another tab's marks all go as the model says" {
+test "random marks, tries, checks, Undos, reloads and another tab's marks all go as the model says" {
   set_time_limit(240s)
   (tab, other) = (open_tab("/?week=1&day=monday"), open_tab("/?week=1&day=monday"))
   blank = Model { entries: known.bytes.map(letter => Entry { letter }) }
   var rng = random.new(each(1, 2, 3)), model = blank, earlier = List<Model>(), ruled_out = 0
-  var last_click: (Int, Model)? = none, cell = 0, turn = 0
+  var last_click: (Int, Model)? = none, cell = 0, turn = 0, shown_count = List<Text>()
   while turn < 80 or ruled_out < 2 {
     turn += 1
     before = copy model
@@ -166,12 +177,20 @@ test "random marks, tries, Undos, reloads and another tab's marks all go as the 
     }
 
     if model != before or move == :reload {
+      shown_count = []
       last_click = if move == :click { (cell, before) } else { none }
       if move is :other_tab | :reload {
         earlier.clear()
       } else if move != :undo {
         earlier.push(before)
       }
+    }
+
+    expect tab.texts(css(".count")) == shown_count
+    if turn % 3 > 0 {
+      tab.press("c")
+      if not model.is_open { shown_count = [model.count_in_words()] }
+      expect tab.texts(css(".count")) == shown_count
     }
 
     model.check(tab)

@@ -7,13 +7,14 @@ with test_tabs, Speaker = Ear {}
 
 const monday = "/?week=1&day=monday"
 
-type Move = click_beat | click_echo | hint | undo | redo | start_over
+type Move = click_beat | click_echo | hint | check | undo | redo | start_over
 
 fn make(move: Move, tab: BrowserTab) {
   match move {
     :click_beat => tab.click(beat(1, "broom", 6))
     :click_echo => tab.click(trick(1, "echo"))
     :hint => tab.press("h")
+    :check => tab.press("c")
     :undo => tab.press("ctrl+z")
     :redo => tab.press("ctrl+shift+z")
     :start_over => if tab.is_enabled("Start over") { clear_night(tab) }
