@@ -1,8 +1,6 @@
 import ./hint { hint_for }
 import ./night { Day, Night }
-import ./notes { Cell, Mark }
 import ./setter { puzzle_for }
-import ./sheet { Sheet }
 
 // Its answer is xx.x..x. Echo, and then x..xxx.x Reverse.
 const monday = Night { week: 1, day: :monday }
