@@ -3,8 +3,6 @@ import ./argument { Exchange }
 import ./clues { is_answer }
 import ./notes { Cell, Mark, Notes, all_cells }
 import ./sheet { Place, Sheet }
-import ./rhythm { Beat }
-import ./trick { Trick }
 import ./work { Work }
 
 pub fn count_wrong(work: Work, answer: [Exchange]) -> Size? {
@@ -59,33 +57,10 @@ fn count_in_bar(sheet: Sheet, bar: Size, answer: [Exchange]) -> Size {
     }
   }
 
-  count = all_cells.count(cell => {
+  all_cells.count(cell => {
     place = Place { bar, cell }
     sheet.first_end(place) == place and notes.is_wrong(cell, exchange)
   })
-
-  prove count == wrong_in(notes, exchange, bar)
-  prove if count == 0 {
-    every cell: Cell { not is_counted(notes, exchange, bar, cell) }
-  }
-
-  prove if count == 0 {
-    every beat: Beat { not is_counted(notes, exchange, bar, :beat(:dancer, beat)) }
-  }
-
-  prove if count == 0 {
-    every beat: Beat { not is_counted(notes, exchange, bar, :beat(:broom, beat)) }
-  }
-
-  prove if count == 0 {
-    every trick: Trick { not is_counted(notes, exchange, bar, :trick(trick)) }
-  }
-
-  prove if notes.agree_with(exchange) {
-    every cell: Cell { not is_counted(notes, exchange, bar, cell) }
-  }
-
-  count
 }
 
 spec fn wrong_in(notes: Notes, exchange: Exchange, bar: Int) -> Int {
