@@ -57,10 +57,22 @@ fn count_in_bar(sheet: Sheet, bar: Size, answer: [Exchange]) -> Size {
     }
   }
 
-  all_cells.count(cell => {
+  count = all_cells.count(cell => {
     place = Place { bar, cell }
     sheet.first_end(place) == place and notes.is_wrong(cell, exchange)
   })
+
+  // It's 0 just when no cell is counted. Without these steps, the proof takes a long search.
+  prove count == wrong_in(notes, exchange, bar)
+  prove if count == 0 {
+    every cell: Cell { not is_counted(notes, exchange, bar, cell) }
+  }
+
+  prove if notes.agree_with(exchange) {
+    every cell: Cell { not is_counted(notes, exchange, bar, cell) }
+  }
+
+  count
 }
 
 spec fn wrong_in(notes: Notes, exchange: Exchange, bar: Int) -> Int {
