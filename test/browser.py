@@ -61,6 +61,10 @@ class Tab:
             width=width, height=height, deviceScaleFactor=1, mobile=False,
         )
 
+    def set_font_size(self, pixels):
+        """This is the browser's own setting, which is 16 by default. It leaves the zoom alone."""
+        self.call("Page.setFontSizes", fontSizes={"standard": pixels})
+
     def visit(self, query):
         """Opens a night with no marks on it."""
         self.call("Storage.clearDataForOrigin", origin=self.origin, storageTypes="local_storage")
