@@ -82,6 +82,10 @@ class Tab:
             selector,
         )
 
+    def settle(self):
+        """Waits until the page has been drawn."""
+        self.run("() => new Promise(it => requestAnimationFrame(() => requestAnimationFrame(it)))")
+
     def scroll_to(self, selector):
         self.run("it => document.querySelector(it).scrollIntoView({block: 'center'})", selector)
 

@@ -17,8 +17,6 @@ SUNDAY = "?week=1&day=sunday"
 # Only the hints that suppose something have this many letters.
 LONG = 150
 
-SETTLE = "() => new Promise(done => requestAnimationFrame(() => requestAnimationFrame(done)))"
-
 # A part is in view if it's inside the window, and nothing is over the middle of any of its edges.
 # The dock hides whatever is level with it.
 OUT_OF_VIEW = """() => {
@@ -42,7 +40,7 @@ def press_hint(tab):
 
 
 def check_hint(tab, where):
-    tab.run(SETTLE)
+    tab.settle()
     expect(f"out of view {where}, for {tab.texts('.hint')}", tab.run(OUT_OF_VIEW), [])
 
 
