@@ -2,6 +2,11 @@
 
 @palette { color: #f6b73c; gray: cool }
 
+/*
+ * Sizes are in rem, so every sheet's media queries are in em, and the layout changes when the text
+ * needs it to. Only enlarged text makes a window narrower than 20em.
+ */
+
 /* It's always night here, so the page has one set of colors. */
 :root {
   --font-heading: "Iowan Old Style", "Palatino Linotype", Palatino, Georgia, serif;
@@ -53,7 +58,7 @@ html {
 }
 
 /* On an upright phone, the dock is much taller when it holds a long hint. */
-@media (max-width: 600px) and (orientation: portrait) {
+@media (width <= 37.5em) and (orientation: portrait) {
   html {
     --dock-room: 18rem;
   }
@@ -61,6 +66,15 @@ html {
 
 button {
   touch-action: manipulation;
+}
+
+/* With enlarged text on a phone, a dialog's margins would leave no room for its buttons. */
+@media (width < 20em) {
+  dialog {
+    width: calc(100% - 8px);
+    max-width: none;
+    padding: 0.5rem;
+  }
 }
 
 /*

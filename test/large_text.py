@@ -37,6 +37,8 @@ FAULTS = """() => {
         if (boxes[at].width < 24) faults.push(`${name(cell)} is ${boxes[at].width} px wide`)
         if (boxes.slice(0, at).some(it => overlap(it, boxes[at])))
             faults.push(`${name(cell)} overlaps another`)
+        if (all(".drop").some(it => overlap(box(it), boxes[at])))
+            faults.push(`${name(cell)} covers a ribbon`)
     })
 
     for (const control of all("button, nav a")) {
@@ -118,9 +120,13 @@ def check_layouts(tab):
     tab.visit(SUNDAY)
     expect("how many beats there are", len(tab.texts(".beat")), 96)
     check_sizes(tab, "Sunday", [(size, width) for size in [20, 24, 32] for width in WIDTHS])
-    check_sizes(tab, "Sunday", [(size, 320) for size in range(16, 33)])
+
+    # Thursday has totals of knocks, which are wider than those of taps.
+    tab.visit("?week=1&day=thursday")
+    check_sizes(tab, "Thursday", [(size, 320) for size in range(16, 33)])
 
     # A name is bold in ink and slanted in pencil, and the guess wears a badge.
+    tab.visit(SUNDAY)
     for bar, trick in [(2, "reverse"), (3, "stretch"), (6, "reverse")]:
         tab.click(f"#trick-{bar}-{trick}")
     for target in ["#pencil", "#beat-1-broom-2", "#trick-1-reverse"]:

@@ -85,7 +85,7 @@ aside {
  * In one column, the picture sits in the corner of the introduction, which leaves a gap for it. The
  * rest of the side goes after the puzzle.
  */
-@media (max-width: 1040px) {
+@media (width <= 65em) {
   .page {
     --picture: min(13rem, 40vw);
 
@@ -125,7 +125,7 @@ aside {
   }
 }
 
-@media (max-width: 720px) {
+@media (width <= 45em) {
   .page {
     gap: 0.75rem;
     padding: 0.6rem 0.25rem 1rem;
@@ -160,5 +160,16 @@ aside {
   .introduction .advice {
     clear: left;
     font-size: 0.87rem;
+  }
+}
+
+@media (width < 20em) {
+  .page {
+    padding-inline: 4px;
+  }
+
+  .introduction::before {
+    float: none;
+    display: block;
   }
 }

@@ -56,6 +56,7 @@
 
 .edits {
   display: flex;
+  flex-wrap: wrap;
   margin-left: auto;
 }
 
@@ -95,7 +96,7 @@
   flex: none;
 }
 
-@media (max-width: 720px) {
+@media (width <= 45em) {
   .dock {
     bottom: 0.25rem;
     gap: 0.3rem;
@@ -119,7 +120,7 @@
 }
 
 /* Buttons are larger under a finger, and a second row would cover a bar on a sideways phone. */
-@media (pointer: coarse) and (min-width: 721px) {
+@media (pointer: coarse) and (width > 45em) {
   .buttons > button,
   .edits button {
     padding-inline: 0.45rem;
@@ -131,22 +132,23 @@
 }
 
 /* On the narrowest phones, this saves a third row. */
-@media (max-width: 359px) {
+@media (width < 22.5em) {
   .buttons > button {
     padding-inline: 0.25rem;
   }
 }
 
 /* Beside the picture, the buttons have room for one row only if the edits go by their icons. */
-@media (min-width: 1041px) and (max-width: 1140px) {
+@media (65em < width <= 71.25em) {
   .edits span {
     display: none;
   }
 }
 
 /* On an upright phone, the endings have a row of their own, and Undo stays where it was. */
-@media (max-width: 600px) {
+@media (width <= 37.5em) {
   .endings {
+    flex-wrap: wrap;
     order: -1;
     width: 100%;
   }

@@ -67,7 +67,7 @@ a:hover {
   box-shadow: 0 0 12px color-mix(in srgb, var(--dancer) 60%, transparent);
 }
 
-@media (max-width: 720px) {
+@media (width <= 45em) {
   nav {
     gap: 0;
   }
@@ -82,5 +82,20 @@ a:hover {
 
   .night {
     width: min(2.9rem, 9.6vw);
+  }
+}
+
+@media (width < 20em) {
+  .weeks {
+    overflow-wrap: anywhere;
+  }
+
+  .days {
+    flex-wrap: wrap;
+    justify-content: center;
+  }
+
+  .night {
+    width: 2rem;
   }
 }

@@ -32,18 +32,21 @@
 
 /* Whether it's a beat or a trick, the guess wears a badge on its frame. */
 .board :global(.guess)::after {
+  --badge: min(1.2rem, 6vw);
+
   content: "?";
   position: absolute;
   z-index: 1;
   top: -6px;
   right: 0;
-  width: 1.2rem;
+  width: var(--badge);
   border: 2px solid var(--night);
   border-radius: 50%;
   background: var(--text);
   color: var(--night);
-  font: normal 800 0.8rem / calc(1.2rem - 4px) var(--font-sans);
+  font: normal 800 calc(var(--badge) / 1.5) / calc(var(--badge) - 4px) var(--font-sans);
   text-align: center;
+  pointer-events: none;
 }
 
 /* Each piece of a bar names its own place in this grid. */
@@ -62,13 +65,13 @@
 }
 
 /* A phone that's turned sideways has room to show a hint's bar, but not always its ribbon too. */
-@media not (max-width: 600px) {
+@media (width > 37.5em) {
   .bar:not(:last-child) {
     scroll-margin-bottom: calc(-1 * var(--ribbon));
   }
 }
 
-@media (max-width: 600px) {
+@media (width <= 37.5em) {
   .bar {
     --side: 2.1rem;
     --total: 2.1rem;
@@ -79,5 +82,13 @@
       "broom  broom  broom"
       ".      ribbon ."
       / var(--side) minmax(0, 1fr) var(--total);
+  }
+}
+
+/* The sides give way, which leaves each beat 24 px even at 320 px with text of twice the size. */
+@media (width < 20em) {
+  .bar {
+    --side: min(2.1rem, 11.5vw);
+    --total: 1.9rem;
   }
 }

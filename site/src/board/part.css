@@ -207,7 +207,7 @@
   text-decoration: underline wavy 1px;
 }
 
-@media (max-width: 600px) {
+@media (width <= 37.5em) {
   .beat {
     aspect-ratio: 1 / 1.12;
   }
@@ -224,5 +224,20 @@
 
   .total small {
     font-size: 0.55rem;
+  }
+}
+
+/* However narrow it gets, a beat stays as tall as a total. */
+@media (width < 20em) {
+  .beat {
+    width: 100%;
+    min-height: 2rem;
+  }
+}
+
+/* By now a beat's number is well above its mark, so the mark can fill more of the width. */
+@media (width < 14em) {
+  .beat:not(.printed) .tile::after {
+    transform: scale(1.45);
   }
 }

@@ -15,12 +15,13 @@
   gap: 0.35rem;
   min-width: 0;
   height: 2.6rem;
-  padding: 0;
+  padding: 0 2px;
   border: 1px solid var(--line);
   border-radius: 8px;
   background: var(--panel);
   color: var(--text);
   font-size: 0.85rem;
+  white-space: nowrap;
   -webkit-touch-callout: none;
   user-select: none;
 }
@@ -99,9 +100,11 @@
   border: 2px solid var(--text);
 }
 
+/* Where a button is tight, its icon shrinks to leave room for the name. */
 .icon {
-  flex: none;
+  flex: 0 1 auto;
   width: 1.25rem;
+  min-width: 0;
   fill: none;
   stroke: currentColor;
   stroke-width: 1.8;
@@ -109,7 +112,7 @@
 }
 
 /* On an upright phone, the tricks go below the reply, and leave half of the width to any ribbon. */
-@media (max-width: 600px) {
+@media (width <= 37.5em) {
   .tricks {
     z-index: 1;
     grid-area: 4 / 1 / 5 / -1;
@@ -121,18 +124,29 @@
   .tricks[data-ribbon] {
     grid-template-columns: 1fr 1fr;
     gap: 4px;
-    width: 50%;
+    width: calc((100% + var(--side) - var(--total)) / 2);
     margin-bottom: var(--ribbon);
     padding: 0.45rem 0.2rem 0.2rem;
   }
 
   .tricks[data-ribbon="first"] {
     justify-self: end;
+    width: calc((100% - var(--side) + var(--total)) / 2);
   }
 
   .trick {
     height: 2.3rem;
     gap: 0.2rem;
     font-size: 0.78rem;
+  }
+}
+
+@media (width < 20em) {
+  .tricks {
+    grid-template-columns: 1fr 1fr;
+  }
+
+  .tricks[data-ribbon] {
+    grid-template-columns: 1fr;
   }
 }

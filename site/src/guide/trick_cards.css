@@ -73,3 +73,9 @@
   stroke: var(--text);
   stroke-width: 3;
 }
+
+@media (width < 20em) {
+  .cards {
+    grid-template-columns: minmax(0, 1fr);
+  }
+}
