@@ -100,6 +100,10 @@ class Tab:
             )
         self.run("() => new Promise(requestAnimationFrame)")
 
+    def press(self, letter):
+        for kind in ["keyDown", "keyUp"]:
+            self.call("Input.dispatchKeyEvent", type=kind, key=letter, code=f"Key{letter.upper()}")
+
 
 def wait_until(what, is_so, seconds=60):
     deadline = time.monotonic() + seconds
