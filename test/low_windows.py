@@ -1,9 +1,15 @@
 #!/usr/bin/env -S python3 -B
 """Checks that the dock leaves half of the window to the board, and can itself be read and used."""
 
+import itertools
+
 from browser import expect, open_tab
 
 SUNDAY = "?week=1&day=sunday"
+
+FONT_SIZES = [16, 23, 32]
+WINDOWS = [(320, 180), (320, 256), (320, 640), (455, 216), (601, 400), (740, 180), (1100, 300)]
+WINDOWS += [(2100, 180)]
 
 # How far down from the top of the window the board is uncovered, once it's scrolled to there.
 BOARD_HEIGHT = """() => {
@@ -22,19 +28,109 @@ HIDDEN = """selector => [...document.querySelectorAll(selector)].filter(part => 
     return !found.every(it => part.contains(it))
 }).map(part => part.id || part.ariaLabel || part.textContent)"""
 
+# Each line of the dock's words is scrolled to, as far as a person could scroll it.
+UNREADABLE = """() => {
+    const dock = document.querySelector(".dock"), faults = []
+    const texts = document.createTreeWalker(dock, NodeFilter.SHOW_TEXT), range = new Range()
+    while (texts.nextNode()) {
+        range.selectNodeContents(texts.currentNode)
+        for (let at = 0; at < range.getClientRects().length; at++) {
+            const line = () => range.getClientRects()[at], parent = texts.currentNode.parentElement
+            if (["auto", "scroll"].includes(getComputedStyle(dock).overflowY))
+                dock.scrollBy(0, line().top - dock.getBoundingClientRect().top - 16)
+            const { left, top, right, bottom, width } = line()
+            const corners = [[left + 2, top + 3], [right - 2, bottom - 3]]
+            if (width > 4 && corners.some(it => !parent.contains(document.elementFromPoint(...it))))
+                faults.push(texts.currentNode.data)
+        }
+    }
 
-def check_long_hint(tab):
-    tab.resize(320, 256)
+    return faults
+}"""
+
+# The focus has to bring each control into view, and the dock's mustn't move the board to do so.
+UNREACHABLE = """() => {
+    const controls = ".dock :is(a, button:enabled), #beat-2-broom-1, #trick-3-echo, #beat-1-dancer-8"
+    return [...document.querySelectorAll(controls)].reverse().filter(control => {
+        const before = scrollY
+        control.focus()
+        const { left, top, right, bottom } = control.getBoundingClientRect()
+        const points = [left + 3, right - 3].map(x => [x, (top + bottom) / 2])
+        return points.some(it => !control.contains(document.elementFromPoint(...it)))
+            || (control.closest(".dock") && scrollY != before)
+    }).map(control => control.id || control.ariaLabel || control.textContent)
+}"""
+
+
+def show_advice(tab):
+    tab.visit(SUNDAY)
+
+
+def show_long_hint(tab):
     tab.visit(SUNDAY)
     for _ in range(109):
         tab.press("h")
+
+
+def show_count_and_clash(tab):
+    tab.visit("?week=1&day=wednesday")
+    for target in ["#beat-1-dancer-2", "#beat-1-broom-2", "#trick-1-invert"]:
+        tab.click(target)
+    tab.press("c")
+
+
+def show_refusal_and_clash(tab):
+    show_count_and_clash(tab)
+    tab.press("p")
+    tab.click("#beat-1-dancer-2")
+
+
+def show_ending(tab, night="?week=1&day=tuesday"):
+    tab.visit(night)
+    while tab.texts(".hint-button"):
+        tab.press("h")
+
+
+def show_far_ending(tab):
+    """Its link has the number of the next week."""
+    show_ending(tab, "?week=1000000000000000000&day=sunday")
+
+
+def check_every_message(tab):
+    shows = [show_advice, show_long_hint, show_count_and_clash, show_refusal_and_clash]
+    for show in shows + [show_ending, show_far_ending]:
+        tab.set_font_size(16)
+        tab.resize(1280, 800)
+        show(tab)
+        for has_touch, font_size in itertools.product([False, True], FONT_SIZES):
+            tab.call("Emulation.setTouchEmulationEnabled", enabled=has_touch)
+            tab.set_font_size(font_size)
+            for width, height in WINDOWS:
+                tab.resize(width, height)
+                tab.settle()
+                pointer = "by touch" if has_touch else "with a mouse"
+                where = f"for {show.__name__} at font size {font_size}, {width} by {height} {pointer}"
+                check_board_height(tab, height, where)
+                expect(f"words that can't be read {where}", tab.run(UNREADABLE), [])
+                expect(f"controls that can't be reached {where}", tab.run(UNREACHABLE), [])
+        tab.call("Emulation.setTouchEmulationEnabled", enabled=False)
+
+
+def check_board_height(tab, height, where):
+    shown = tab.run(BOARD_HEIGHT)
+    expect(f"that {shown} px of board is half of the window {where}", shown >= height / 2, True)
+
+
+def check_long_hint(tab):
+    tab.set_font_size(16)
+    tab.resize(320, 256)
+    show_long_hint(tab)
     [hint] = tab.texts(".hint")
     expect("how the hint begins", hint[:41], "Bar 1: suppose the dancer taps on beat 1.")
     expect("how it ends", hint[-30:], "So the dancer rests on beat 1.")
     for height in [180, 256]:
         tab.resize(320, height)
-        shown = tab.run(BOARD_HEIGHT)
-        expect(f"that {shown} px of board is half of {height}", shown >= height / 2, True)
+        check_board_height(tab, height, f"at 320 by {height}")
     expect("what's hidden of bar 1", tab.run(HIDDEN, "#bar-1 :is(.beat, .floor)"), [])
 
     tab.click(".hint-button")
@@ -42,4 +138,5 @@ def check_long_hint(tab):
 
 
 with open_tab() as tab:
+    check_every_message(tab)
     check_long_hint(tab)
