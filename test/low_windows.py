@@ -128,10 +128,11 @@ def check_long_hint(tab):
     [hint] = tab.texts(".hint")
     expect("how the hint begins", hint[:41], "Bar 1: suppose the dancer taps on beat 1.")
     expect("how it ends", hint[-30:], "So the dancer rests on beat 1.")
+    tab.settle()
+    expect("what's hidden of bar 1", tab.run(HIDDEN, "#bar-1 :is(.beat, .floor)"), [])
     for height in [180, 256]:
         tab.resize(320, height)
         check_board_height(tab, height, f"at 320 by {height}")
-    expect("what's hidden of bar 1", tab.run(HIDDEN, "#bar-1 :is(.beat, .floor)"), [])
 
     tab.click(".hint-button")
     expect("that the rest is filled in", len(tab.texts("#beat-1-dancer-1[data-mark=no]")), 1)

@@ -1,21 +1,22 @@
+/* With its gap and its shadow, it takes at most half of the window, and scrolls if it needs more. */
 .dock {
+  --foot: 0.75rem;
+
   position: sticky;
   z-index: 2;
-  bottom: 0.75rem;
+  bottom: var(--foot);
   display: grid;
   grid-template-columns: minmax(0, 1fr);
+  grid-auto-rows: max-content;
   gap: 0.5rem;
+  max-height: calc(50dvh - var(--foot) - 4px);
+  overflow-y: auto;
   margin-top: 1.25rem;
   padding: 0.7rem 0.9rem;
   border: 1px solid var(--line);
   border-radius: 14px;
   background: var(--panel);
   box-shadow: 0 1rem 0 0 var(--night), 0 0 16px 4px var(--night);
-}
-
-/* Its own buttons can never clear it. Without this, focusing one scrolls a hint's bar away. */
-.dock :global(:is(button, a)) {
-  scroll-margin: var(--dock-room) 0 calc(-1 * var(--dock-room));
 }
 
 /* There's room for two lines, so that the buttons stay still as the message changes. */
@@ -96,9 +97,16 @@
   flex: none;
 }
 
+.message > a {
+  max-width: 60%;
+  overflow-wrap: anywhere;
+  white-space: normal;
+}
+
 @media (width <= 45em) {
   .dock {
-    bottom: 0.25rem;
+    --foot: 0.25rem;
+
     gap: 0.3rem;
     margin-top: 0.6rem;
     box-shadow: 0 0.5rem 0 0 var(--night), 0 0 8px 2px var(--night);
@@ -155,6 +163,22 @@
 
   .endings button {
     flex: 1;
+  }
+}
+
+/* With enlarged text on a phone, the words need the whole width. */
+@media (width < 20em) {
+  .dock {
+    padding-inline: 0.3rem;
+  }
+
+  .message {
+    flex-wrap: wrap;
+    gap: 0.3rem;
+  }
+
+  .message > a {
+    max-width: 100%;
   }
 }
 

@@ -149,7 +149,11 @@ pub fn check() {
 task bring_hint_into_view {
   restart on @hint, Window.size().0
 
-  if @hint is some(shown) { Window.scroll_into_view("bar-{shown.bar() + 1}") }
+  shown = @hint else return
+  Window.scroll_into_view("bar-{shown.bar() + 1}")
+
+  // If there's no room for the whole bar, its rows come first.
+  Window.scroll_into_view("beat-{shown.bar() + 1}-dancer-1")
 }
 
 pub fn put_hint_away() { @wants_hint = false }
