@@ -82,3 +82,17 @@ test "a focus that's elsewhere stays there, and a saved try doesn't take it" {
   tab.reload()
   expect is_trying(tab) and not tab.is_focused("Ink it in")
 }
+
+test "solving by hints, or unsolving, hands the focus to Listen, unless it's on a beat" {
+  set_time_limit(120s)
+  tab = open_monday()
+  tab.focus("Hint")
+  for _ in 0..48 { tab.press("enter") }
+  expect tab.is_visible("Monday, solved") and tab.is_focused("Listen")
+  tab.press("tab")
+  expect tab.is_focused(css("#listen + button"))
+  tab.press("ctrl+z")
+  expect not tab.is_visible("Monday, solved") and tab.is_focused("Listen")
+  tab.press_in(beat(1, "dancer", 2), "ctrl+shift+z")
+  expect tab.is_visible("Monday, solved") and tab.is_focused(beat(1, "dancer", 2))
+}
