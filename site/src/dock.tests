@@ -1,5 +1,5 @@
 import test_tabs { BrowserTab, css, open_tab, wait }
-import ./player { Ear, beat, click_all, fill_bar, is_trying }
+import ./player { Ear, beat, click_all, fill_bar, is_trying, solve_monday, trick }
 import ./sound/speaker { Speaker }
 
 with test_tabs, Speaker = Ear {}
@@ -95,4 +95,66 @@ test "solving by hints, or unsolving, hands the focus to Listen, unless it's on 
   expect not tab.is_visible("Monday, solved") and tab.is_focused("Listen")
   tab.press_in(beat(1, "dancer", 2), "ctrl+shift+z")
   expect tab.is_visible("Monday, solved") and tab.is_focused(beat(1, "dancer", 2))
+}
+
+// Every link and button in the dock, and one of each kind outside it.
+const focus_targets: List<Text> = [
+  "Listen", "Hint", "Put the hint away", "Pencil", "Check", "Encore", "Enough", "On to Tuesday",
+  "Undo", "Redo", "Start over", "The Broom Answers Back", "Friday", "How to play", "Slow",
+  "Listen to bar 1",
+]
+
+fn can_focus(tab: BrowserTab, target: Str) -> Bool {
+  tab.is_visible(target) and tab.is_enabled(target)
+}
+
+test "as any tab solves or unsolves the night, the focus stays if it can, or else goes to Listen" {
+  set_time_limit(240s)
+  tab = open_monday()
+  solver = if each(false, true) { open_tab(monday) } else { tab }
+  solve_monday(solver)
+  for target in focus_targets + [beat(2, "broom", 4), trick(1, "invert")] {
+    for key in ["ctrl+z", "ctrl+shift+z"] {
+      if target == "Put the hint away" and tab.is_visible("Hint") { tab.press("h") }
+      had_focus = can_focus(tab, target)
+      if had_focus { tab.focus(target) }
+      solver.press(key)
+      expect tab.is_visible("Monday, solved") == (key != "ctrl+z")
+      if had_focus {
+        expect tab.is_focused(if can_focus(tab, target) { target } else { "Listen" })
+      }
+    }
+  }
+}
+
+test "starting a solved night over hands the focus to Listen, and reopening its try to Ink it in" {
+  set_time_limit(120s)
+  tab = open_monday()
+  tab.press("p")
+  solve_monday(tab)
+  tab.press_in("Start over", "enter")
+  tab.press_in("Rub them out", "enter")
+  wait(1s)
+  expect tab.is_focused("Listen")
+  tab.press("ctrl+z")
+  tab.press_in("On to Tuesday", "ctrl+z")
+  expect tab.is_focused("Ink it in")
+}
+
+test "Listen doesn't take a focus that was nowhere, or that's lost by going to another night" {
+  set_time_limit(120s)
+  tab = open_monday()
+  solve_monday(tab)
+  tab.focus("Undo")
+  tab.click(css(".opening"))
+  for key in ["ctrl+z", "ctrl+shift+z"] {
+    tab.press(key)
+    expect tab.is_visible("Monday, solved") == (key != "ctrl+z") and not tab.is_focused("Listen")
+  }
+
+  tab.press_in("On to Tuesday", "enter")
+  expect tab.is_visible("Hint") and not tab.is_focused("Listen")
+  tab.focus("Hint")
+  tab.back()
+  expect tab.is_visible("On to Tuesday") and not tab.is_focused("Listen")
 }
