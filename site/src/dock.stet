@@ -1,33 +1,50 @@
 // The strip that stays at the foot of the window, with the page's one message.
 import icons { Icon }
 import ./game
-import ./rules/night { address_of }
+import ./rules/night { Night, address_of }
 import ./sound/controls { EncoreButton, ListenButton }
 import ./story { chapter_for }
 import ./words
 
+// What decides which buttons the dock has.
+data Stage { night: Night, is_solved: Bool, is_trying: Bool, can_rule_out: Bool }
+
+// The id of the button that gets the focus, if this change removes or disables the one that has it.
+fn focus_heir(before: Stage, after: Stage) -> Str? {
+  if before.is_trying or after.is_trying {
+    if after.is_solved { "listen" } else if after.is_trying { "ink-in" } else { "pencil" }
+  } else if before.night == after.night {
+    "listen"
+  } else {
+    none
+  }
+}
+
+fn is_a_control_focused() -> Bool {
+  Window.find("a, button:enabled", "id").any(((_, is_focused)) => is_focused)
+}
+
 pub view Dock() {
-  var has_had_focus = false
-
-  // A try changes the buttons, and may remove or disable the one that has the focus.
-  task keep_focus {
-    restart on game.is_trying, game.work.can_rule_out()
-
-    await next_draw()
-    if @has_had_focus
-        and not Window.find("a, button:enabled", "id").any(((_, is_focused)) => is_focused) {
-      Window.focus(
-        if game.is_solved { "listen" } else if game.is_trying { "ink-in" } else { "pencil" }
-      )
-    }
+  live stage = Stage {
+    night: game.night,
+    is_solved: game.is_solved,
+    is_trying: game.is_trying,
+    can_rule_out: game.work.can_rule_out(),
   }
 
-  <div
-    class="dock"
-    class.solved={game.is_solved}
-    class.trying={game.is_trying}
-    on.focusin={@has_had_focus = true}
-  >
+  var drawn_stage = @stage
+
+  task keep_focus {
+    restart on @stage
+
+    had_focus = is_a_control_focused()
+    await next_draw()
+    heir = focus_heir(@drawn_stage, @stage)
+    @drawn_stage = @stage
+    if had_focus and not is_a_control_focused() and heir is some(id) { Window.focus(id) }
+  }
+
+  <div class="dock" class.solved={game.is_solved} class.trying={game.is_trying}>
     <div class="message" role="status"><Message/></div>
     <div class="buttons">
       <ListenButton/>
