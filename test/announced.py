@@ -1,0 +1,42 @@
+#!/usr/bin/env -S python3 -B
+"""Watches the page's status line for new words, which is what makes a screen reader speak."""
+
+from browser import expect, open_tab
+
+WATCH = """() => {
+    const status = document.querySelector("[role=status]")
+    window.announced = []
+    new MutationObserver(changes => {
+        if (changes.some(it => it.addedNodes.length || it.type == "characterData"))
+            announced.push(status.textContent)
+    }).observe(status, { subtree: true, childList: true, characterData: true })
+}"""
+
+
+def open_monday(tab):
+    tab.visit("?week=1&day=monday")
+    tab.run(WATCH)
+
+
+def announced(tab):
+    """What has been announced since the last call."""
+    tab.settle()
+    return tab.run("() => announced.splice(0)")
+
+
+def check_second_check(tab):
+    open_monday(tab)
+    tab.click("#beat-1-dancer-7", button="right")
+    announced(tab)
+    for press in [1, 2, 3]:
+        tab.press("c")
+        expect(f"what check {press} announces", announced(tab), ["1 mark is wrong."])
+        shown = tab.run("() => document.body.innerText")
+        expect("how often the page says it", shown.count("1 mark is wrong."), 1)
+
+    tab.click("[aria-label=Undo]")
+    expect("what's left after one Undo", tab.texts(".count, [data-mark=no]"), [])
+
+
+with open_tab() as tab:
+    check_second_check(tab)
