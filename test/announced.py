@@ -1,6 +1,8 @@
 #!/usr/bin/env -S python3 -B
 """Watches the page's status line for new words, which is what makes a screen reader speak."""
 
+import random
+
 from browser import expect, open_tab
 
 WATCH = """() => {
@@ -38,5 +40,24 @@ def check_second_check(tab):
     expect("what's left after one Undo", tab.texts(".count, [data-mark=no]"), [])
 
 
+def check_at_random(tab):
+    """Whatever came before, a check is announced once, and nothing else repeats the same words."""
+    open_monday(tab)
+    rng = random.Random(1)
+    cells = ["#beat-1-dancer-1", "#beat-1-dancer-2", "#beat-1-broom-6", "#trick-1-invert"]
+    moves = ["c", "#pencil + button"] * 4 + ["h", "p", "d", "d", "m"] + cells
+    for turn in range(200):
+        move, before, can_check = rng.choice(moves), tab.texts(".message"), tab.texts("#pencil")
+        if len(move) == 1:
+            tab.press(move)
+        elif tab.texts(move):
+            tab.click(move)
+        spoken, after = announced(tab), tab.texts(".message")
+        is_check = can_check and move in ["c", "#pencil + button"]
+        expected = after if is_check or after != before else []
+        expect(f"what {move} announces on turn {turn}, after {before}", spoken, expected)
+
+
 with open_tab() as tab:
+    check_at_random(tab)
     check_second_check(tab)
