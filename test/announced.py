@@ -41,7 +41,7 @@ def check_second_check(tab):
 
 
 def check_at_random(tab):
-    """Whatever came before, a check is announced once, and nothing else repeats the same words."""
+    """Whatever came before, a check is announced once, and an idle key or click never is."""
     open_monday(tab)
     rng = random.Random(1)
     cells = ["#beat-1-dancer-1", "#beat-1-dancer-2", "#beat-1-broom-6", "#trick-1-invert"]
@@ -54,7 +54,8 @@ def check_at_random(tab):
             tab.click(move)
         spoken, after = announced(tab), tab.texts(".message")
         is_check = can_check and move in ["c", "#pencil + button"]
-        expected = after if is_check or after != before else []
+        opens_or_ends_try = tab.texts("#pencil") != can_check
+        expected = after if is_check or opens_or_ends_try or after != before else []
         expect(f"what {move} announces on turn {turn}, after {before}", spoken, expected)
 
 

@@ -129,7 +129,8 @@ view Message() {
   } else if game.is_trying {
     <TryMessage/>
   } else if game.wrong_count is some(count) {
-    <CountMessage count={count}/>
+    // Each check draws the words anew, so that a screen reader says them even if they're the same.
+    <CountMessage key={game.checks_made} count={count}/>
   } else if game.sheet.first_clash() is some((bar, clash)) {
     <p class="clash">{words.report(bar, clash)}</p>
   } else if game.is_untouched {

@@ -46,6 +46,8 @@ pub live hint = if @wants_hint and not @is_solved { hint_for(@sheet, @puzzle.ans
 var wants_count = false
 pub live wrong_count = if @wants_count { count_wrong(@work, @puzzle.answer) } else { none }
 
+pub var checks_made = 0
+
 fn address_part(name: Str) -> Text { router.query(name) else "" }
 
 // Once the address names the night, it opens the same puzzle for anyone, whatever is marked later.
@@ -143,6 +145,7 @@ pub fn advance_hint() {
 pub fn check() {
   @wants_hint = false
   @wants_count = true
+  @checks_made += 1
 }
 
 // Turning a phone moves the bar. The height is left out, since a phone changes it as it's scrolled.
