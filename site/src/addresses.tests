@@ -1,5 +1,5 @@
 import test_tabs { BrowserTab, css, open_tab }
-import ./player { Ear, row, trick, tricks }
+import ./player { Ear, beat, row, trick, tricks }
 import ./sound/speaker { Speaker }
 
 with test_tabs, Speaker = Ear {}
@@ -33,6 +33,26 @@ test "the heading leads to the night last marked, or else to the first" {
   tab.visit("/?week=1&day=monday")
   tab.click(css("h1 a"))
   expect tab.address() == "/?week=2&day=friday" and tricks(tab, 1) == "x???"
+}
+
+// Where the heading leads, and where the address with no night does.
+fn ways_back(tab: BrowserTab) -> List<Text> {
+  heading = tab.attribute(css("h1 a"), "href") else "nowhere"
+  tab.visit("/")
+  ["/{heading}", tab.address()]
+}
+
+test "Backspace on a blank doesn't make a night the last marked, but rubbing out a mark does" {
+  tab = open_tab("/?week=1&day=monday")
+  tab.click(beat(1, "dancer", 2))
+  tab.click("Friday")
+  tab.press_in(beat(1, "dancer", 1), "backspace")
+  expect ways_back(tab) == ["/?week=1&day=monday", "/?week=1&day=monday"]
+  tab.click("Friday")
+  tab.click(beat(1, "dancer", 1))
+  tab.press("backspace")
+  expect tab.is_disabled("Start over")
+  expect ways_back(tab) == ["/?week=1&day=friday", "/?week=1&day=friday"]
 }
 
 // What may stand for each part of an address, and what it names, if anything.
