@@ -213,10 +213,11 @@ fn change(make_change: fn(edit Work)) {
 fn save(changed: Work) {
   @wants_hint = false
   @refused = none
-  if changed != @work {
-    @renaming = none
-    @wants_count = false
-  }
+
+  // Only a real change is recorded, since that makes tonight the night last marked.
+  if changed == @work { return }
+  @renaming = none
+  @wants_count = false
 
   (tonight, solves) = (@night, changed.sheet.spells_out(@puzzle.answer))
   @saved.change(it => it.record(tonight, changed, solves))
