@@ -1,5 +1,5 @@
 import test_tabs { BrowserTab, css, open_tab }
-import ./player { Ear, beat, row, trick, tricks }
+import ./player { Ear, beat, monday, row, trick, tricks }
 import ./sound/speaker { Speaker }
 
 with test_tabs, Speaker = Ear {}
@@ -30,7 +30,7 @@ test "the heading leads to the night last marked, or else to the first" {
   expect tab.address() == "/?week=1&day=monday"
   tab.back()
   tab.click(trick(1, "echo"))
-  tab.visit("/?week=1&day=monday")
+  tab.visit(monday)
   tab.click(css("h1 a"))
   expect tab.address() == "/?week=2&day=friday" and tricks(tab, 1) == "x???"
 }
@@ -43,7 +43,7 @@ fn ways_back(tab: BrowserTab) -> List<Text> {
 }
 
 test "Backspace on a blank doesn't make a night the last marked, but rubbing out a mark does" {
-  tab = open_tab("/?week=1&day=monday")
+  tab = open_tab(monday)
   tab.click(beat(1, "dancer", 2))
   tab.click("Friday")
   tab.press_in(beat(1, "dancer", 1), "backspace")

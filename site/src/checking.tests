@@ -1,11 +1,9 @@
 import test_tabs { BrowserTab, css, open_tab, role, wait }
-import ./player { Ear, beat, clear_night, click_all, heard, is_trying, marks_on, row }
+import ./player { Ear, beat, clear_night, click_all, heard, is_trying, marks_on, monday, row }
 import ./player { solve_monday, trick, tricks }
 import ./sound/speaker { Speaker }
 
 with test_tabs, Speaker = Ear {}
-
-const monday = "/?week=1&day=monday"
 
 fn count_on(tab: BrowserTab) -> Text? { tab.texts(css(".count")).first() }
 

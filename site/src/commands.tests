@@ -1,5 +1,5 @@
 import test_tabs { css, open_tab, wait }
-import ./player { Ear, beat, heard, row, solve_monday, trick }
+import ./player { Ear, beat, heard, monday, row, solve_monday, trick }
 import ./sound/speaker { Speaker }
 
 with test_tabs, Speaker = Ear {}
@@ -99,7 +99,7 @@ test "M mutes the cards in How to play, and H leaves the puzzle alone" {
 
 test "wherever the focus is in How to play, M mutes and unmutes, and no other key does anything" {
   set_time_limit(120s)
-  tab = open_tab("/?week=1&day=monday")
+  tab = open_tab(monday)
   for target in [beat(1, "dancer", 2), beat(1, "dancer", 7), "Undo"] { tab.click(target) }
   before = tab.screen()
   tab.click("How to play")

@@ -1,11 +1,9 @@
 import random
 import test_tabs { BrowserTab, open_tab, role }
-import ./player { Ear, beat, fill_bar, marks_on, row, trick, tricks }
+import ./player { Ear, beat, fill_bar, marks_on, monday, row, trick, trick_names, tricks }
 import ./sound/speaker { Speaker }
 
 with test_tabs, Speaker = Ear {}
-
-const monday = "/?week=1&day=monday"
 
 fn click_tricks(tab: BrowserTab, names: [Str]) {
   for name in names { tab.click(trick(1, name)) }
@@ -66,7 +64,7 @@ test "whatever was clicked before, two clicks on a blank trick add its cross and
   var rng = random.new(each(1, 2, 3)), names_at_risk = 0
   for _ in 0..30 {
     (bar, at) = (1 + rng.below(2), rng.below(4))
-    target = trick(bar, ["echo", "reverse", "invert", "stretch"][at])
+    target = trick(bar, trick_names[at])
     (marks, before) = (marks_on(tab), tricks(tab, bar))
     tab.click(target)
     if before[at] != '?' or rng.below(2) == 0 { continue }

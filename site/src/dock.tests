@@ -1,27 +1,25 @@
 import test_tabs { BrowserTab, css, open_tab, wait }
-import ./player { Ear, beat, click_all, fill_bar, is_trying, solve_monday, trick }
+import ./player { Ear, beat, click_all, fill_bar, is_trying, monday, solve_monday, trick }
 import ./sound/speaker { Speaker }
 
 with test_tabs, Speaker = Ear {}
 
-const monday = "/?week=1&day=monday"
-
 // The focus is the browser's own, and measuring something moves a test to a real one.
-fn open_monday() -> BrowserTab {
+fn open_in_chromium() -> BrowserTab {
   tab = open_tab(monday)
   expect tab.bounding_box(css(".dock")).height > 0.0
   tab
 }
 
 fn open_clashing_try() -> BrowserTab {
-  tab = open_monday()
+  tab = open_in_chromium()
   click_all(tab, ["Pencil", beat(1, "dancer", 3)])
   tab
 }
 
 test "opening a try hands on the focus from a button that goes" {
   set_time_limit(120s)
-  tab = open_monday()
+  tab = open_in_chromium()
   tab.press("h")
   (button, key) =
     each(("Pencil", "enter"), ("Check", "p"), ("Fill it in", "p"), ("Put the hint away", "p"))
@@ -85,7 +83,7 @@ test "a focus that's elsewhere stays there, and a saved try doesn't take it" {
 
 test "solving by hints, or unsolving, hands the focus to Listen, unless it's on a beat" {
   set_time_limit(120s)
-  tab = open_monday()
+  tab = open_in_chromium()
   tab.focus("Hint")
   for _ in 0..48 { tab.press("enter") }
   expect tab.is_visible("Monday, solved") and tab.is_focused("Listen")
@@ -110,7 +108,7 @@ fn can_focus(tab: BrowserTab, target: Str) -> Bool {
 
 test "as any tab solves or unsolves the night, the focus stays if it can, or else goes to Listen" {
   set_time_limit(240s)
-  tab = open_monday()
+  tab = open_in_chromium()
   solver = if each(false, true) { open_tab(monday) } else { tab }
   solve_monday(solver)
   for target in focus_targets + [beat(2, "broom", 4), trick(1, "invert")] {
@@ -129,7 +127,7 @@ test "as any tab solves or unsolves the night, the focus stays if it can, or els
 
 test "starting a solved night over hands the focus to Listen, and reopening its try to Ink it in" {
   set_time_limit(120s)
-  tab = open_monday()
+  tab = open_in_chromium()
   tab.press("p")
   solve_monday(tab)
   tab.press_in("Start over", "enter")
@@ -143,7 +141,7 @@ test "starting a solved night over hands the focus to Listen, and reopening its 
 
 test "Listen doesn't take a focus that was nowhere, or that's lost by going to another night" {
   set_time_limit(120s)
-  tab = open_monday()
+  tab = open_in_chromium()
   solve_monday(tab)
   tab.focus("Undo")
   tab.click(css(".opening"))

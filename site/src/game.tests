@@ -1,5 +1,5 @@
 import test_tabs { css, open_blank_tab, open_tab }
-import ./player { Ear, beat, clear_night, row, solve_monday, trick }
+import ./player { Ear, beat, clear_night, monday, row, solve_monday, trick }
 import ./sound/speaker { Speaker }
 
 with test_tabs, Speaker = Ear {}
@@ -76,7 +76,7 @@ test "the puzzle can be solved when the save is unreadable, or there's no room f
 }
 
 test "Start over can be taken back after another tab has marked another night" {
-  (one, other) = (open_tab("/?week=1&day=monday"), open_tab("/?week=1&day=tuesday"))
+  (one, other) = (open_tab(monday), open_tab("/?week=1&day=tuesday"))
   one.click(beat(1, "dancer", 2))
   clear_night(one)
   other.click(trick(1, "echo"))

@@ -1,10 +1,8 @@
-import test_tabs { BrowserTab, css, open_tab, role }
-import ./player { Ear, beat, row, trick }
+import test_tabs { BrowserTab, css, open_tab }
+import ./player { Ear, beat, message, row, sunday, trick }
 import ./sound/speaker { Speaker }
 
 with test_tabs, Speaker = Ear {}
-
-fn message(tab: BrowserTab) -> Text { tab.texts(css(".message p")).join(" ") }
 
 // Follows hints, and stops with the first that has these words still showing.
 fn hint_until(tab: BrowserTab, words: Str) {
@@ -99,7 +97,7 @@ test "a hint that says how a row ends fills in the whole of it" {
 
 test "a cross that a hint only supposes isn't passed off as the player's" {
   set_time_limit(120s)
-  tab = open_tab("/?week=1&day=sunday")
+  tab = open_tab(sunday)
   hint_until(tab, "Bar 1: suppose the dancer taps on beat 1.")
   expect tab.name_of(trick(1, "reverse")) == "Bar 1, Reverse, crossed out"
   expect tab.name_of(trick(1, "echo")) == "Bar 1, Echo, crossed out, supposed"

@@ -1,5 +1,5 @@
 import test_tabs { BrowserTab, css, open_tab }
-import ./player { Ear, beat, click_all, guess_on, is_trying, marks_on, pencil_on }
+import ./player { Ear, beat, click_all, guess_on, is_trying, marks_on, monday, pencil_on }
 import ./player { solve_monday, trick }
 import ./sound/speaker { Speaker }
 
@@ -7,10 +7,10 @@ with test_tabs, Speaker = Ear {}
 
 type Start = blank | marked | hinted | trying | solved
 
-fn open_monday(start: Start) -> BrowserTab {
-  tab = open_tab("/?week=1&day=monday")
+fn Start.open(self) -> BrowserTab {
+  tab = open_tab(monday)
   ink = [beat(1, "dancer", 2), trick(1, "echo")]
-  match start {
+  match self {
     :blank => {}
     :marked => click_all(tab, ink)
     :hinted => tab.click("Hint")
@@ -39,7 +39,7 @@ fn check_move(tab: BrowserTab, friday: BrowserTab, make_move: fn()) {
 
 test "a key or a click makes a night the last marked just when it changes its marks or its try" {
   set_time_limit(240s)
-  (tab, friday) = (open_monday(Start.all[each(0..Start.all.size)]), open_tab("/?week=1&day=friday"))
+  (tab, friday) = (Start.all[each(0..Start.all.size)].open(), open_tab("/?week=1&day=friday"))
 
   // A known hit, a beat, a borrowed beat, and two rival tricks.
   beats = [beat(1, "dancer", 1), beat(1, "dancer", 2), beat(1, "broom", 6)]

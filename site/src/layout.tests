@@ -1,5 +1,5 @@
 import test_tabs { BoundingBox, BrowserTab, css, open_blank_tab, open_tab, wait }
-import ./player { Ear, beat, row, solve_monday, trick, way_to_guess }
+import ./player { Ear, beat, monday, row, solve_monday, sunday, trick, way_to_guess, wednesday }
 import ./sound/speaker { Speaker }
 
 with test_tabs, Speaker = Ear {}
@@ -12,7 +12,7 @@ test "nothing spills out of a phone, a tablet or a laptop" {
   tab.resize(each(360, 740, 1050), 740)
   tab.click("Hint")
   expect fits(tab)
-  tab.visit("/?week=1&day=monday")
+  tab.visit(monday)
   solve_monday(tab)
   expect fits(tab)
 }
@@ -28,7 +28,7 @@ test "each spark stands between the two beats that it marks" {
 }
 
 test "a hint scrolls its bar clear of the dock" {
-  tab = open_tab("/?week=1&day=sunday")
+  tab = open_tab(sunday)
   tab.resize(360, 740)
   tab.click(beat(6, "dancer", 7))
   tab.focus("Sunday")
@@ -45,7 +45,7 @@ fn is_inside(box: BoundingBox, width: Int, height: Int) -> Bool {
 test "on a phone, either way up, each hint is in view with the whole of its bar" {
   set_time_limit(240s)
   (width, height) = each((667, 320), (360, 640))
-  tab = open_tab("/?week=1&day=sunday")
+  tab = open_tab(sunday)
   tab.resize(width, height)
   while tab.is_visible("Hint") {
     tab.press("h")
@@ -91,7 +91,7 @@ test "on a phone, either way up, a try's buttons and its clash fit in view with 
   tab = open_blank_tab()
   tab.add_touch_screen()
   tab.resize(width, height)
-  tab.visit("/?week=1&day=wednesday")
+  tab.visit(wednesday)
   tap_all(tab, way_to_guess() + [beat(1, "broom", 3)])
   expect tab.is_enabled("Rule it out") and shows_dock_with(tab, 1, width, height)
 
@@ -134,7 +134,7 @@ test "on a phone, either way up, Check, its count and a clash fit in view with a
   set_time_limit(240s)
   tab = open_blank_tab()
   tab.add_touch_screen()
-  tab.visit("/?week=1&day=sunday")
+  tab.visit(sunday)
   for at, (taps, knocks) in sunday_rows {
     mark_opposite(tab, at + 1, "dancer", taps)
     mark_opposite(tab, at + 1, "broom", knocks)
@@ -155,7 +155,7 @@ test "on a phone, either way up, the count fits with the longest clash and any b
   tab = open_blank_tab()
   tab.add_touch_screen()
   tab.resize(width, height)
-  tab.visit("/?week=1&day=wednesday")
+  tab.visit(wednesday)
   tap_all(tab, [beat(1, "dancer", 2), beat(1, "broom", 2), trick(1, "invert"), "Check"])
   expect tab.has_text(css(".message"), "wrong. In bar 1, a thread breaks, since in an inversion")
   for bar in 1..=3 { expect shows_count_with(tab, bar, width, height) }

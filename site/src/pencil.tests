@@ -1,11 +1,9 @@
 import test_tabs { css, open_tab, role }
-import ./player { Ear, beat, click_all, fill_bar, fill_row, guess_on, heard, is_trying }
-import ./player { marks_on, pencil_on, row, solve_monday, trick, tricks }
+import ./player { Ear, beat, click_all, fill_bar, fill_row, guess_on, heard, is_trying, marks_on }
+import ./player { monday, pencil_on, row, solve_monday, trick, tricks }
 import ./sound/speaker { Speaker }
 
 with test_tabs, Speaker = Ear {}
-
-const monday = "/?week=1&day=monday"
 
 test "pencil keeps off the ink, travels along a ribbon, and is dropped or inked in" {
   tab = open_tab(monday)

@@ -3,39 +3,46 @@ import test_tabs { BrowserTab, css, wait }
 import ./sound/speaker { Speaker }
 import ./sound/synth { Sound }
 
+// The addresses of nights in week 1.
+pub const monday = "/?week=1&day=monday"
+pub const wednesday = "/?week=1&day=wednesday"
+pub const sunday = "/?week=1&day=sunday"
+
+pub const trick_names: List<Text> = ["echo", "reverse", "invert", "stretch"]
+
 // Bars and beats count from 1 here, as they do on the page.
 pub fn beat(bar: Int, voice: Str, number: Int) -> Text { css("#beat-{bar}-{voice}-{number}") }
 
 pub fn trick(bar: Int, name: Str) -> Text { css("#trick-{bar}-{name}") }
 
-// A row as it's drawn, with X for a known hit, x for a hit, a dot for a rest and ? for a blank.
-pub fn row(tab: BrowserTab, bar: Int, voice: Str) -> Text {
-  var text = ""
-  for number in 1..=8 {
-    is_printed = tab.count(css("#beat-{bar}-{voice}-{number}.printed")) == 1
-    text += match tab.attribute(beat(bar, voice, number), "data-mark") else "" {
-      "yes" => if is_printed { "X" } else { "x" }
-      "no" => "."
-      else => "?"
-    }
-  }
-
-  text
+fn beat_ids(bar: Int, voice: Str) -> List<Text> {
+  List.filled_by(8, at => "beat-{bar}-{voice}-{at + 1}")
 }
 
-// The marks on Echo, Reverse, Invert and Stretch, with x for the name and a dot for a cross.
-pub fn tricks(tab: BrowserTab, bar: Int) -> Text {
-  var text = ""
-  for name in ["echo", "reverse", "invert", "stretch"] {
-    text += match tab.attribute(trick(bar, name), "data-mark") else "" {
-      "yes" => "x"
-      "no" => "."
-      else => "?"
-    }
-  }
+fn trick_ids(bar: Int) -> List<Text> { trick_names.map(name => "trick-{bar}-{name}") }
 
-  text
+// The ids of a bar's taps, knocks and tricks, in that order.
+pub fn cell_ids(bar: Int) -> List<Text> {
+  beat_ids(bar, "dancer") + beat_ids(bar, "broom") + trick_ids(bar)
 }
+
+// An X is a known hit, an x is a hit or a name, a dot is a rest or a cross, and ? is a blank.
+pub fn letter_on(tab: BrowserTab, id: Str) -> Text {
+  match tab.attribute(css("#{id}"), "data-mark") else "" {
+    "yes" => if tab.count(css("#{id}.printed")) == 1 { "X" } else { "x" }
+    "no" => "."
+    else => "?"
+  }
+}
+
+fn letters_on(tab: BrowserTab, ids: [Text]) -> Text { ids.map(id => letter_on(tab, id)).join("") }
+
+pub fn row(tab: BrowserTab, bar: Int, voice: Str) -> Text { letters_on(tab, beat_ids(bar, voice)) }
+
+pub fn tricks(tab: BrowserTab, bar: Int) -> Text { letters_on(tab, trick_ids(bar)) }
+
+// The dock's words.
+pub fn message(tab: BrowserTab) -> Text { tab.texts(css(".message p")).join(" ") }
 
 // Clicks each hit of the rhythm that's still blank.
 pub fn fill_row(tab: BrowserTab, bar: Int, voice: Str, rhythm: Str) {
@@ -79,13 +86,7 @@ fn cells_told(tab: BrowserTab, words: Str) -> List<Text> {
   for bar in 1..=tab.count(css(".bar")) {
     told = "[aria-label*='{words}']"
     if tab.count(css("#bar-{bar} {told}")) == 0 { continue }
-    var ids = List<Text>()
-    for voice in ["dancer", "broom"] {
-      for number in 1..=8 { ids.push("beat-{bar}-{voice}-{number}") }
-    }
-
-    for name in ["echo", "reverse", "invert", "stretch"] { ids.push("trick-{bar}-{name}") }
-    found.append(ids.filter(id => tab.count(css("#{id}{told}")) == 1))
+    found.append(cell_ids(bar).filter(id => tab.count(css("#{id}{told}")) == 1))
   }
 
   found

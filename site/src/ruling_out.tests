@@ -1,12 +1,9 @@
 import test_tabs { BrowserTab, css, open_tab, role }
 import ./player { Ear, beat, clear_night, click_all, fill_bar, fill_row, guess_on, is_trying }
-import ./player { marks_on, pencil_on, row, trick, tricks, way_to_guess }
+import ./player { marks_on, monday, pencil_on, row, trick, tricks, way_to_guess, wednesday }
 import ./sound/speaker { Speaker }
 
 with test_tabs, Speaker = Ear {}
-
-const monday = "/?week=1&day=monday"
-const wednesday = "/?week=1&day=wednesday"
 
 fn shows_wednesdays_try(tab: BrowserTab) -> Bool {
   marks_on(tab)[..3] == ["?xx??xx?", "?xx??xx?", "?x??"]

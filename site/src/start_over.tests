@@ -1,10 +1,8 @@
 import test_tabs { BrowserTab, css, open_tab, role }
-import ./player { Ear, beat, clear_night, marks_on, solve_monday, trick, tricks }
+import ./player { Ear, beat, clear_night, marks_on, monday, solve_monday, trick, tricks, wednesday }
 import ./sound/speaker { Speaker }
 
 with test_tabs, Speaker = Ear {}
-
-const monday = "/?week=1&day=monday"
 
 fn is_asking(tab: BrowserTab) -> Bool { tab.count(css("dialog")) > 0 }
 
@@ -80,7 +78,7 @@ fn saved_marks() -> List<List<Text>> {
 test "whatever happens meanwhile, it rubs out only the marks that it asked about" {
   set_time_limit(120s)
   event = Event.all[each(0..Event.all.size)]
-  (tab, other) = (open_tab("/?week=1&day=wednesday"), open_tab(monday))
+  (tab, other) = (open_tab(wednesday), open_tab(monday))
   blank = marks_on(other)
   for target in [trick(1, "echo"), "Monday", trick(1, "echo"), "Start over"] { tab.click(target) }
   event.happen(tab, other)

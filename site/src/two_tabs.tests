@@ -1,11 +1,9 @@
 import random
 import test_tabs { BrowserTab, css, open_tab }
-import ./player { Ear, beat, clear_night, solve_monday, trick }
+import ./player { Ear, beat, clear_night, monday, solve_monday, trick }
 import ./sound/speaker { Speaker }
 
 with test_tabs, Speaker = Ear {}
-
-const monday = "/?week=1&day=monday"
 
 type Move = click_beat | click_echo | hint | check | undo | redo | start_over
 

@@ -1,5 +1,5 @@
 import test_tabs { becomes_true, css, open_tab, wait }
-import ../player { Ear, beat, clear_night, heard, listen, solve_monday }
+import ../player { Ear, clear_night, heard, listen, solve_monday }
 import ./speaker { Speaker }
 
 with test_tabs, Speaker = Ear {}

@@ -1,6 +1,6 @@
 import random
 import test_tabs { BrowserTab, css, open_tab, wait }
-import ../player { beat, fill_row, listen, heard, trick, Ear }
+import ../player { Ear, beat, fill_row, heard, listen, trick }
 import ./speaker { Speaker }
 
 with test_tabs, Speaker = Ear {}
