@@ -60,12 +60,6 @@ test "the page's shortcuts do what the help says" {
   expect tab.is_visible("Listen")
 }
 
-test "a key that has nothing to do leaves nothing to undo" {
-  tab = open_tab("/")
-  tab.press_in(beat(1, "dancer", 2), "backspace")
-  expect tab.is_disabled("Undo")
-}
-
 test "asking for a hint on a solved night does nothing" {
   tab = open_tab("/")
   solve_monday(tab)

@@ -1,9 +1,58 @@
+// Which night is the last marked, and the ways back to it.
 import test_tabs { BrowserTab, css, open_tab }
 import ./player { Ear, beat, click_all, guess_on, is_trying, marks_on, monday, pencil_on }
-import ./player { solve_monday, trick }
+import ./player { solve_monday, trick, tricks }
 import ./sound/speaker { Speaker }
 
 with test_tabs, Speaker = Ear {}
+
+test "a new visit carries on with the night that was last marked" {
+  tab = open_tab("/?week=3&day=tuesday")
+  tab.click(trick(1, "echo"))
+  tab.visit("/")
+  expect tab.is_visible("Week 3") and tab.texts(css("[aria-current]")) == ["Tue"]
+}
+
+test "an address that names no night becomes the last marked one's, with no extra step for Back" {
+  tab = open_tab("/?week=2&day=friday")
+  tab.click(trick(1, "echo"))
+  tab.click("Tuesday")
+  tab.visit(each("/", "/?day=sunday", "/?week=0&day=monday", "/?week=5&day=funday"))
+  expect tab.address() == "/?week=2&day=friday" and tricks(tab, 1) == "x???"
+  tab.back()
+  expect tab.address() == "/?week=2&day=tuesday"
+}
+
+test "the heading leads to the night last marked, or else to the first" {
+  tab = open_tab("/?week=2&day=friday")
+  tab.click("The Broom Answers Back")
+  expect tab.address() == "/?week=1&day=monday"
+  tab.back()
+  tab.click(trick(1, "echo"))
+  tab.visit(monday)
+  tab.click(css("h1 a"))
+  expect tab.address() == "/?week=2&day=friday" and tricks(tab, 1) == "x???"
+}
+
+// Where the heading leads, and where the address with no night does.
+fn ways_back(tab: BrowserTab) -> List<Text> {
+  heading = tab.attribute(css("h1 a"), "href") else "nowhere"
+  tab.visit("/")
+  ["/{heading}", tab.address()]
+}
+
+test "Backspace on a blank doesn't make a night the last marked, but rubbing out a mark does" {
+  tab = open_tab(monday)
+  tab.click(beat(1, "dancer", 2))
+  tab.click("Friday")
+  tab.press_in(beat(1, "dancer", 1), "backspace")
+  expect ways_back(tab) == ["/?week=1&day=monday", "/?week=1&day=monday"]
+  tab.click("Friday")
+  tab.click(beat(1, "dancer", 1))
+  tab.press("backspace")
+  expect tab.is_disabled("Start over")
+  expect ways_back(tab) == ["/?week=1&day=friday", "/?week=1&day=friday"]
+}
 
 type Start = blank | marked | hinted | trying | solved
 

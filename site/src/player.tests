@@ -80,6 +80,11 @@ pub fn marks_on(tab: BrowserTab) -> List<Text> {
   [1, 2].flat_map(bar => [row(tab, bar, "dancer"), row(tab, bar, "broom"), tricks(tab, bar)])
 }
 
+// The week, the day and the clues, without the player's marks.
+pub fn puzzle_in(tab: BrowserTab) -> List<Text> {
+  tab.texts(css(".weeks, main h2, .total")) + [1, 2].map(bar => row(tab, bar, "dancer"))
+}
+
 // The cells whose label has these words, by their ids.
 fn cells_told(tab: BrowserTab, words: Str) -> List<Text> {
   var found = List<Text>()

@@ -1,9 +1,45 @@
+// What one tab does when another makes a change.
 import random
 import test_tabs { BrowserTab, css, open_tab }
-import ./player { Ear, beat, clear_night, monday, solve_monday, trick }
+import ./player { Ear, beat, clear_night, monday, puzzle_in, row, solve_monday, trick }
 import ./sound/speaker { Speaker }
 
 with test_tabs, Speaker = Ear {}
+
+test "two tabs share a sheet, and neither can undo the other's marks" {
+  (one, other) = (open_tab("/"), open_tab("/"))
+  one.click(beat(1, "dancer", 2))
+  other.click(beat(1, "dancer", 7))
+  expect row(one, 1, "dancer") == "Xx?X??x?" and row(other, 1, "dancer") == "Xx?X??x?"
+  expect one.is_disabled("Undo")
+}
+
+test "Start over can be taken back after another tab has marked another night" {
+  (one, other) = (open_tab(monday), open_tab("/?week=1&day=tuesday"))
+  one.click(beat(1, "dancer", 2))
+  clear_night(one)
+  other.click(trick(1, "echo"))
+  expect one.is_enabled("Undo")
+  one.click("Undo")
+  expect row(one, 1, "dancer") == "Xx?X????"
+}
+
+test "the band goes home when another tab starts the night over" {
+  (one, other) = (open_tab("/"), open_tab("/"))
+  solve_monday(one)
+  expect one.count(css(".music")) == 1
+  clear_night(other)
+  expect one.count(css(".music")) == 0
+}
+
+test "a tab stays on its night when another marks a different one, and its heading follows" {
+  (tab, other) = (open_tab("/"), open_tab("/?week=2&day=friday"))
+  before = puzzle_in(tab)
+  other.click(trick(1, "echo"))
+  if each(false, true) { tab.reload() }
+  expect puzzle_in(tab) == before and tab.address() == "/?week=1&day=monday"
+  expect tab.attribute(css("h1 a"), "href") == "?week=2&day=friday"
+}
 
 type Move = click_beat | click_echo | hint | check | undo | redo | start_over
 

@@ -1,5 +1,5 @@
 import test_tabs { css, open_tab, wait }
-import ./player { Ear, beat, heard, row }
+import ./player { Ear, beat, heard, row, solve_monday }
 import ./sound/speaker { Speaker }
 
 with test_tabs, Speaker = Ear {}
@@ -25,11 +25,6 @@ test "the next week has other puzzles, and there's no week before the first" {
   expect tab.screen().lines()[1..] == first_week.lines()[1..]
 }
 
-test "an address that makes no sense opens the first night" {
-  tab = open_tab(each("/?week=0&day=friday", "/?week=x&day=friday", "/?week=2&day=someday"))
-  expect tab.is_visible("Week 1") and tab.texts(css("[aria-current]")) == ["Mon"]
-}
-
 test "the last week that can be counted has no next one" {
   tab = open_tab("/?week={Int.max_value()}&day=monday")
   expect tab.is_visible("Previous week") and not tab.is_visible("Next week")
@@ -53,4 +48,13 @@ test "a ribbon comes from the half that's borrowed" {
   expect tab.count(css("#bar-4 .ribbon")) == 0
   tab.click(beat(1, "broom", 2))
   expect row(tab, 2, "dancer") == "?x?????X"
+}
+
+test "a solved night's window is lit, in its own week alone" {
+  tab = open_tab("/")
+  solve_monday(tab)
+  tab.click("Tuesday")
+  expect tab.texts(css(".night.lit")) == ["Mon"] and tab.is_visible("Monday, solved")
+  tab.click("Next week")
+  expect tab.count(css(".night.lit")) == 0
 }

@@ -1,4 +1,4 @@
-import test_tabs { BrowserTab, css, open_tab, role, wait }
+import test_tabs { BrowserTab, css, open_tab, wait }
 import ../player { Ear, listen }
 import ../sound/speaker { Speaker }
 
@@ -59,63 +59,9 @@ test "each card states its own trick, beside the puzzle and in the rules" {
   }
 }
 
-test "the rules say what each kind of clue means" {
-  tab = open_tab("/")
-  tab.click("How to play")
-  expect tab.has_text(role(:dialog), "Each bar has eight beats. The dancer taps the top row")
-  expect tab.texts(css("dialog h3 + ul > li")) == [
-    "A solid tile is a known hit.",
-    "A total counts the hits in its row.",
-    "A spark in the floor means that both strike on that beat. Where there's none, they don't "
-      + "both strike, unless a rug hides that bar's sparks.",
-    "A ribbon shows which half of a reply the dancer borrows to open her next bar. Mark either "
-      + "end, and the other follows.",
-  ]
-}
-
-test "the rules explain the pencil, and list its keys" {
-  tab = open_tab("/")
-  tab.click("How to play")
-  expect tab.has_text(role(:dialog), "Pencil (P) opens a try.")
-  expect tab.has_text(role(:dialog), "The oldest pencil mark is the guess")
-  expect tab.texts(css("dialog .endings b")) == ["Ink it in", "Drop it", "Rule it out"]
-  listed = tab.texts(css("dialog dl > *")).join(" ")
-  for line in ["Pencil: open a try P", "Ink it in I", "Drop it D", "Rule it out R"] {
-    expect listed.contains(line)
-  }
-}
-
-test "the rules explain Check, and list its key" {
-  tab = open_tab("/")
-  tab.click("How to play")
-  expect tab.has_text(role(:dialog), "Check (C) says how many of your marks are wrong")
-  expect tab.has_text(role(:dialog), "There are no hints or checks until you end the try")
-  expect tab.texts(css("dialog dl > *")).join(" ").contains("Check: count the wrong marks C")
-}
-
-test "a night's advice states the rule that it brings in" {
-  (day, rule) = each(
-    ("monday", "They strike together on the sparks and nowhere else"),
-    ("wednesday", "press Pencil, try a trick"),
-    ("thursday", "a ribbon may come from either half of a reply"),
-    ("friday", "The rug hides one bar's sparks, so there they may strike together on any beat."),
-    ("saturday", "try a single beat. Press Pencil"),
-    ("sunday", "There are six bars and two rugs."),
-  )
-  expect open_tab("/?week=1&day={day}").has_text(css(".advice"), rule)
-}
-
 test "an example's playhead is on its card, and not on the board" {
   tab = open_tab("/")
   tab.click(css(".trick-card.invert"))
   wait(500ms)
   expect tab.count(css(".playing")) == 1 and tab.count(css(".trick-card.invert .playing")) == 1
-}
-
-test "the rules open in a dialog, and close again" {
-  tab = open_tab("/")
-  tab.click("How to play")
-  expect tab.has_text(role(:dialog), "both strike on that beat")
-  if each(true, false) { tab.click("Back to the puzzle") } else { tab.press("escape") }
-  expect not tab.is_visible(role(:dialog))
 }

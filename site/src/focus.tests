@@ -1,3 +1,4 @@
+// Where the focus goes when the dock's buttons change under it.
 import test_tabs { BrowserTab, css, open_tab, wait }
 import ./player { Ear, beat, click_all, fill_bar, is_trying, monday, solve_monday, trick }
 import ./sound/speaker { Speaker }
