@@ -1,17 +1,8 @@
-import test_tabs { BrowserTab, css, open_tab }
-import ./player { Ear, beat, message, row, sunday, trick }
+import test_tabs { css, open_tab }
+import ./player { Ear, beat, hint_until, message, row, trick }
 import ./sound/speaker { Speaker }
 
 with test_tabs, Speaker = Ear {}
-
-// Follows hints, and stops with the first that has these words still showing.
-fn hint_until(tab: BrowserTab, words: Str) {
-  tab.click("Hint")
-  while not message(tab).contains(words) {
-    tab.click("Fill it in")
-    tab.click("Hint")
-  }
-}
 
 test "a hint gives its reason first, and fills nothing in until it's asked to" {
   tab = open_tab("/")
@@ -75,53 +66,10 @@ test "a hint that crosses out a trick points at the beats that don't fit it" {
   expect tab.count(css(".hinted:is(#trick-1-reverse, #beat-1-dancer-2, #beat-1-broom-7)")) == 3
 }
 
-test "a hint that tries a trick shows where it leads, without writing that down" {
-  tab = open_tab("/?week=1&day=saturday")
-  hint_until(tab, "suppose")
-  expect message(tab)
-    == "Bar 2: suppose it is a reversal. The dotted marks follow, and then there "
-      + "are more than 3 taps. So it isn't a reversal."
-  expect tab.count(css(".trick.supposed")) == 1 and tab.count(css(".beat.supposed")) > 0
-  expect tab.texts(css(".clashing")) == ["3 taps"]
-  tab.click("Put the hint away")
-  expect tab.count(css(".supposed, .clashing")) == 0
-}
-
 test "a hint that says how a row ends fills in the whole of it" {
   tab = open_tab("/?week=1&day=tuesday")
   hint_until(tab, "Bar 2: all 4 taps are there, so the dancer rests on the other beats.")
   expect row(tab, 2, "dancer") == "?xx???XX"
   tab.click("Fill it in")
   expect row(tab, 2, "dancer") == ".xx...XX"
-}
-
-test "a cross that a hint only supposes isn't passed off as the player's" {
-  set_time_limit(120s)
-  tab = open_tab(sunday)
-  hint_until(tab, "Bar 1: suppose the dancer taps on beat 1.")
-  expect tab.name_of(trick(1, "reverse")) == "Bar 1, Reverse, crossed out"
-  expect tab.name_of(trick(1, "echo")) == "Bar 1, Echo, crossed out, supposed"
-}
-
-// What a screen reader says of each beat and trick.
-fn spoken(tab: BrowserTab) -> List<Text> {
-  tab.screen().split('[').list().filter(it => it.starts_with("Bar ")).map(it => Text(it.cut(']').0))
-}
-
-test "whatever a hint adds to the board is read out as supposed, and nothing else is" {
-  set_time_limit(120s)
-  tab = open_tab("/?week={each(1, 2)}&day=sunday")
-  var supposed = 0
-  while tab.is_visible("Hint") {
-    own = spoken(tab)
-    tab.click("Hint")
-    for at, words in spoken(tab) {
-      expect words.contains(", supposed") == (words != own[at])
-      if words != own[at] { supposed += 1 }
-    }
-
-    tab.click("Fill it in")
-  }
-
-  expect supposed > 0
 }

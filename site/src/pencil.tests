@@ -1,6 +1,7 @@
 import test_tabs { css, open_tab, role }
-import ./player { Ear, beat, click_all, fill_bar, fill_row, guess_on, heard, is_trying, marks_on }
-import ./player { monday, pencil_on, row, solve_monday, trick, tricks }
+import ./player { Ear, beat, cell_ids, click_all, fill_bar, fill_row, guess_on, heard, is_trying }
+import ./player { letter_on, marks_on, message, monday, pencil_on, row, solve_monday, sunday }
+import ./player { trick, tricks }
 import ./sound/speaker { Speaker }
 
 with test_tabs, Speaker = Ear {}
@@ -135,4 +136,27 @@ test "a refusal is left behind with its night, even for a shorter one that has a
   tab.click("Monday")
   expect tab.texts(role(:status))
     == ["A try is open, and your first mark in pencil will be the guess."]
+}
+
+test "pencil goes on every blank of the longest night, and is dropped from them all" {
+  set_time_limit(120s)
+  tab = open_tab(sunday)
+  ids = [1, 2, 3, 4, 5, 6].flat_map(bar => cell_ids(bar))
+  before = ids.map(id => letter_on(tab, id))
+  expect before.count(it => it == "X") == 7 and before.all(it => it is "X" | "?")
+
+  tab.press("p")
+  for id in ids {
+    if letter_on(tab, id) != "?" { continue }
+    tab.right_click(css("#{id}"))
+    expect not message(tab).contains("Pencil can't go there")
+  }
+
+  expect ids.map(id => letter_on(tab, id)) == before.map(it => it.replace("?", "."))
+  expect pencil_on(tab) == ids.filter(id => letter_on(tab, id) != "X")
+  expect tab.count(css(".beat.pencil")) == 89 and tab.count(css(".trick.pencil")) == 24
+  expect guess_on(tab) == ["beat-1-dancer-1"]
+
+  tab.click("Drop it")
+  expect ids.map(id => letter_on(tab, id)) == before and not is_trying(tab)
 }

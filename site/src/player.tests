@@ -70,6 +70,15 @@ pub fn way_to_guess() -> List<Text> {
     + ["Pencil", trick(1, "reverse"), beat(1, "dancer", 3)]
 }
 
+// Follows hints, and stops with the first that has these words still showing.
+pub fn hint_until(tab: BrowserTab, words: Str) {
+  tab.click("Hint")
+  while not message(tab).contains(words) {
+    tab.click("Fill it in")
+    tab.click("Hint")
+  }
+}
+
 pub fn clear_night(tab: BrowserTab) {
   tab.click("Start over")
   tab.click("Rub them out")

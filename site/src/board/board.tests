@@ -1,5 +1,5 @@
 import test_tabs { BrowserTab, css, open_tab, role }
-import ../player { Ear, beat, trick }
+import ../player { Ear, beat, monday, trick }
 import ../sound/speaker { Speaker }
 
 with test_tabs, Speaker = Ear {}
@@ -77,6 +77,20 @@ test "pointing at a beat lights up its twin, and the other end of its thread" {
   tab.click(trick(1, "echo"))
   tab.focus(beat(1, "dancer", 2))
   expect tab.attribute(css(".tied"), "id") == "beat-1-broom-3"
+}
+
+test "the pointer puts out no light by crossing a trick, but the focus does by going there" {
+  tab = open_tab(monday)
+  tab.hover(css("h1"))
+  tab.focus(beat(1, "broom", 6))
+  expect tab.attribute(css(".tied"), "id") == "beat-2-dancer-2"
+  for target in [trick(1, "echo"), css("h1")] {
+    tab.hover(target)
+    expect tab.attribute(css(".tied"), "id") == "beat-2-dancer-2"
+  }
+
+  tab.focus(trick(1, "echo"))
+  expect tab.count(css(".tied")) == 0
 }
 
 test "with every trick named, the page says that there's more to do" {
