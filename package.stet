@@ -19,6 +19,12 @@ limits site
   only site/src/board/ may use site/src/game.cycle, site/src/game.toggle
   only site/src/board/ may use site/src/board/cursor.press
 
+  // Marks reach the save and Undo only through the game's own moves.
+  only site/src/game may use site/src/saves.record, site/src/saves.read_again
+  only site/src/game may use site/src/history.record, site/src/history.clear
+  only site/src/history may use site/src/game.go_to
+  only site/src/saves may use site/src/game.notice_other_tab
+
   only site/src/sound/playback may use site/src/sound/speaker.Speaker
   only site/src/sound/speaker may use Media
 

@@ -1,6 +1,7 @@
 import icons { Icon }
 import site
 import widgets/dialog
+import ./address
 import ./board/board { Board }
 import ./commands
 import ./dock { Dock }
@@ -8,6 +9,7 @@ import ./game
 import ./guide/help { Help }
 import ./guide/trick_cards { TrickCards }
 import ./rules/night { address_of }
+import ./saves
 import ./story { chapter_for }
 import ./week_nav { WeekNav }
 import ./scene/scene { Scene }
@@ -30,7 +32,7 @@ var shows_help = false
 view Page() {
   <div class="page dark" on.keydown={commands.press(event)}>
     <header class="masthead">
-      <h1><a href={address_of(game.progress.latest)}>"The Broom " <em>"Answers Back"</em></a></h1>
+      <h1><a href={address_of(saves.progress.latest)}>"The Broom " <em>"Answers Back"</em></a></h1>
       <WeekNav/>
       <button aria-label="How to play" on.click={@shows_help = true}>
         <Icon name={icons.circle_question_mark}/>
@@ -52,11 +54,11 @@ view Page() {
 }
 
 view Introduction() {
-  live chapter = chapter_for(game.night.day)
+  live chapter = chapter_for(address.night.day)
 
-  <title>"{game.night.day.label} · The Broom Answers Back"</title>
+  <title>"{address.night.day.label} · The Broom Answers Back"</title>
   <header class="introduction">
-    <h2><span>"{game.night.day.label}: "</span>{@chapter.title}</h2>
+    <h2><span>"{address.night.day.label}: "</span>{@chapter.title}</h2>
     <p class="opening">{@chapter.opening}</p>
     <p class="advice">{@chapter.advice}</p>
   </header>

@@ -1,6 +1,7 @@
 // The shortcuts that work anywhere on the page.
 import widgets/shortcuts { Command }
 import ./game
+import ./history
 import ./sound/playback
 
 pub type Action =
@@ -48,8 +49,8 @@ fn run_one_of(commands: [Command<Action>], event: KeyEvent) {
     :ink_in => game.ink_in()
     :drop_try => game.drop_try()
     :rule_out => game.rule_out()
-    :undo => game.step_back()
-    :redo => game.step_forward()
+    :undo => history.step_back()
+    :redo => history.step_forward()
     :mute => playback.toggle_mute()
   }
 }

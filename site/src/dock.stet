@@ -1,6 +1,8 @@
 // The strip that stays at the foot of the window, with the page's one message.
 import icons { Icon }
+import ./address
 import ./game
+import ./history
 import ./rules/night { Night, address_of }
 import ./sound/controls { EncoreButton, ListenButton }
 import ./story { chapter_for }
@@ -26,7 +28,7 @@ fn is_a_control_focused() -> Bool {
 
 pub view Dock() {
   live stage = Stage {
-    night: game.night,
+    night: address.night,
     is_solved: game.is_solved,
     is_trying: game.is_trying,
     can_rule_out: game.work.can_rule_out(),
@@ -61,14 +63,14 @@ pub view Dock() {
         <EditButton
           label="Undo"
           icon={icons.undo_2}
-          disabled={not game.history.can_undo()}
-          on.click={game.step_back()}
+          disabled={not history.can_undo}
+          on.click={history.step_back()}
         />
         <EditButton
           label="Redo"
           icon={icons.redo_2}
-          disabled={not game.history.can_redo()}
-          on.click={game.step_forward()}
+          disabled={not history.can_redo}
+          on.click={history.step_forward()}
         />
         <EditButton
           label="Start over"
@@ -111,10 +113,10 @@ view EditButton(label: Str, icon: icons.Drawing, ...button) {
 
 view Message() {
   if game.is_solved {
-    <p class="ending"><b>"Solved! "</b>{chapter_for(game.night.day).ending}</p>
-    if game.night.next() is some(next) {
+    <p class="ending"><b>"Solved! "</b>{chapter_for(address.night.day).ending}</p>
+    if address.night.next() is some(next) {
       <a class="button primary" href={address_of(next)}>
-        if next.week == game.night.week {
+        if next.week == address.night.week {
           "On to {next.day.label}"
         } else {
           "On to week {next.week}"

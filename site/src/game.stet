@@ -1,34 +1,24 @@
 // The night that's being played, and the player's marks on it.
-import router
-import storage
-import extra/undo
 import widgets/dialog
+import ./address
+import ./history
 import ./rules/check { count_wrong }
 import ./rules/click { Renaming, click }
 import ./rules/hint { hint_for }
-import ./rules/night { Night, address_of }
 import ./rules/notes { Mark }
-import ./rules/progress { Progress }
 import ./rules/setter { puzzle_for }
 import ./rules/sheet { Place, Sheet }
 import ./rules/work { Work }
+import ./saves
 import ./sound/playback
 
-live saved = storage.slot("progress", Progress {}, on.outside_change: notice_other_tab())
-pub live progress = @saved.value
-
-// An address that names no night carries on from the last visit.
-pub live night = Night.parse(address_part("week"), address_part("day")) else @progress.latest
-
 // This holds the answer, so it's private: nothing that draws or sounds can look at it.
-live puzzle = puzzle_for(@night)
-pub live work = @progress.of_night(@night).restore(@puzzle.clues)
+live puzzle = puzzle_for(address.night)
+pub live work = saves.progress.of_night(address.night).restore(@puzzle.clues)
 pub live sheet = @work.sheet
 pub live is_trying = @work.is_trying()
 pub live is_solved = @sheet.spells_out(@puzzle.answer)
 pub live is_untouched = @work == Work(Sheet(@puzzle.clues))
-
-pub var history = undo.History<Work>.new()
 
 // What the history leads up to. It's the same as `work` until another tab changes that.
 var own_work: Work? = none
@@ -48,32 +38,21 @@ pub live wrong_count = if @wants_count { count_wrong(@work, @puzzle.answer) } el
 
 pub var checks_made = 0
 
-fn address_part(name: Str) -> Text { router.query(name) else "" }
-
-// Once the address names the night, it opens the same puzzle for anyone, whatever is marked later.
-task name_night_in_address {
-  restart on router.url
-
-  if address_part("week") != "{@night.week}" or address_part("day") != @night.day.name {
-    router.replace(address_of(@night))
-  }
-}
-
 task begin_night {
-  restart on @night
+  restart on address.night
 
   playback.stop()
   take_up_work()
 }
 
 // Every night is in the one slot, so another tab's save may have nothing to do with tonight.
-fn notice_other_tab() {
+pub fn notice_other_tab() {
   if @own_work != @work { take_up_work() }
 }
 
 // Carries on from marks that this tab didn't just make, which Undo would erase.
 fn take_up_work() {
-  @history.clear()
+  history.clear()
   @own_work = @work
   @renaming = none
   @refused = none
@@ -166,20 +145,19 @@ pub fn is_hinted(place: Place) -> Bool { @hint is some(shown) and shown.points_a
 pub action ask_to_start_over() {
   skip if running
 
-  asked_about = (@night, copy @work)
+  asked_about = (address.night, copy @work)
   warning = if @is_solved { " The night's light will go out." } else { "" }
   pencil = if @is_trying { ", in ink and in pencil" } else { "" }
   is_confirmed = await dialog.confirm(
-    "Start {@night.day.label} over?",
+    "Start {address.night.day.label} over?",
     detail: "This rubs out all of your marks on this night{pencil}.{warning}",
     accept: "Rub them out",
     decline: "Keep my marks",
     is_destructive: true,
   )
 
-  // Another tab may have saved marks that this one hasn't heard of yet.
-  @saved.read_again()
-  if is_confirmed and (@night, @work) == asked_about { start_over() }
+  saves.read_again()
+  if is_confirmed and (address.night, @work) == asked_about { start_over() }
 }
 
 // This is public for the claim in app.stet, that it's only called after a yes.
@@ -188,39 +166,29 @@ pub fn start_over() {
   change(it => it = blank)
 }
 
-pub fn step_back() {
-  var earlier = copy @work
-  if @history.undo(edit earlier) { save(earlier) }
-}
-
-pub fn step_forward() {
-  var later = copy @work
-  if @history.redo(edit later) { save(later) }
-}
-
 // Each change is one step for Undo, even one that solves the night and so inks a try.
 fn change(make_change: fn(edit Work)) {
   var changed = copy @work
-  answer = @puzzle.answer
-  @history.change(edit changed, it => {
-    make_change(edit it)
-    it.ink_if_solved(answer)
-  })
-
-  save(changed)
-}
-
-fn save(changed: Work) {
+  make_change(edit changed)
+  changed.ink_if_solved(@puzzle.answer)
   @wants_hint = false
   @refused = none
 
-  // Only a real change is recorded, since that makes tonight the night last marked.
+  // Only a real change is saved, since that makes tonight the night last marked.
   if changed == @work { return }
+  history.record(@work)
+  go_to(changed)
+}
+
+// All that follows when this tab changes the work, whether by a move, an Undo or a Redo.
+pub fn go_to(changed: Work) {
   @renaming = none
+  @refused = none
+  @wants_hint = false
   @wants_count = false
 
-  (tonight, solves) = (@night, changed.sheet.spells_out(@puzzle.answer))
-  @saved.change(it => it.record(tonight, changed, solves))
+  solves = changed.sheet.spells_out(@puzzle.answer)
+  saves.record(address.night, changed, solves)
   @own_work = changed
   if solves { playback.play(:finale) } else { stop_band() }
 }
