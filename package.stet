@@ -20,7 +20,8 @@ limits site
   only site/src/board/ may use site/src/board/cursor.press
 
   // Marks reach the save and Undo only through the game's own moves.
-  only site/src/game may use site/src/saves.record, site/src/saves.read_again
+  only site/src/game may use site/src/saves.record
+  only site/src/start_over may use site/src/saves.read_again, site/src/game.start_over
   only site/src/game may use site/src/history.record, site/src/history.clear
   only site/src/history may use site/src/game.go_to
   only site/src/saves may use site/src/game.notice_other_tab

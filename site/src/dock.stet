@@ -5,6 +5,7 @@ import ./game
 import ./history
 import ./rules/night { Night, address_of }
 import ./sound/controls { EncoreButton, ListenButton }
+import ./start_over
 import ./story { chapter_for }
 import ./words
 
@@ -76,7 +77,7 @@ pub view Dock() {
           label="Start over"
           icon={icons.eraser}
           disabled={game.is_untouched}
-          on.click={game.ask_to_start_over()}
+          on.click={start_over.ask()}
         />
       </div>
     </div>

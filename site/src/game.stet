@@ -1,5 +1,4 @@
 // The night that's being played, and the player's marks on it.
-import widgets/dialog
 import ./address
 import ./history
 import ./rules/check { count_wrong }
@@ -11,6 +10,7 @@ import ./rules/sheet { Place, Sheet }
 import ./rules/work { Work }
 import ./saves
 import ./sound/playback
+import ./start_over { withdraw_question }
 
 // This holds the answer, so it's private: nothing that draws or sounds can look at it.
 live puzzle = puzzle_for(address.night)
@@ -58,7 +58,7 @@ fn take_up_work() {
   @refused = none
   @wants_hint = false
   @wants_count = false
-  ask_to_start_over.stop()
+  withdraw_question()
   stop_band()
 }
 
@@ -127,40 +127,11 @@ pub fn check() {
   @checks_made += 1
 }
 
-// Turning a phone moves the bar. The height is left out, since a phone changes it as it's scrolled.
-task bring_hint_into_view {
-  restart on @hint, Window.size().0
-
-  shown = @hint else return
-  Window.scroll_into_view("bar-{shown.bar() + 1}")
-
-  // If there's no room for the whole bar, its rows come first.
-  Window.scroll_into_view("beat-{shown.bar() + 1}-dancer-1")
-}
-
 pub fn put_hint_away() { @wants_hint = false }
 
 pub fn is_hinted(place: Place) -> Bool { @hint is some(shown) and shown.points_at(place) }
 
-pub action ask_to_start_over() {
-  skip if running
-
-  asked_about = (address.night, copy @work)
-  warning = if @is_solved { " The night's light will go out." } else { "" }
-  pencil = if @is_trying { ", in ink and in pencil" } else { "" }
-  is_confirmed = await dialog.confirm(
-    "Start {address.night.day.label} over?",
-    detail: "This rubs out all of your marks on this night{pencil}.{warning}",
-    accept: "Rub them out",
-    decline: "Keep my marks",
-    is_destructive: true,
-  )
-
-  saves.read_again()
-  if is_confirmed and (address.night, @work) == asked_about { start_over() }
-}
-
-// This is public for the claim in app.stet, that it's only called after a yes.
+// app.stet claims that this is only called after a yes.
 pub fn start_over() {
   blank = Work(Sheet(@puzzle.clues))
   change(it => it = blank)

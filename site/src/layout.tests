@@ -191,3 +191,14 @@ test "the next night begins at the top of the page" {
   wait(1s)
   expect tab.bounding_box(css("main h2")).y > 0.0
 }
+
+test "a hint that's left behind with its night doesn't scroll the next one" {
+  tab = open_tab(monday)
+  tab.resize(360, 400)
+  tab.press("h")
+  wait(1s)
+  expect tab.bounding_box(css("h1")).y < 0.0
+  tab.click("Sunday")
+  wait(1s)
+  expect tab.bounding_box(css("h1")).y > 0.0
+}

@@ -5,10 +5,25 @@ import ../game
 import ../rules/clash { first_clash }
 import ../rules/clues { Clues }
 import ../rules/notes { Notes }
+import ../rules/sheet { Place }
 import ../sound/controls { BarButton }
+import ./cursor
 import ./floor { Floor, Ribbon }
 import ./part { Part }
 import ./trick_picker { TrickPicker }
+
+fn id_of_bar(bar: Size) -> HtmlName { "bar-{bar + 1}" }
+
+// Turning a phone moves the bar. The height is left out, since a phone changes it as it's scrolled.
+task bring_hint_into_view {
+  restart on game.hint, Window.size().0
+
+  bar = game.hint?.bar() else return
+  Window.scroll_into_view(id_of_bar(bar))
+
+  // If there's no room for the whole bar, its rows come first.
+  Window.scroll_into_view(cursor.id_of(Place { bar, cell: :beat(:dancer, 0) }))
+}
 
 pub view Board() {
   <div class="board keeps-colors" class.trying={game.is_trying}>
@@ -26,7 +41,7 @@ view Bar(bar: Size, clues: Clues, notes: Notes) {
   live clash = first_clash(clues, notes)
   live ribbon = if bar + 1 < game.sheet.clues.size { clues.lends } else { none }
 
-  <section class="bar" id="bar-{bar + 1}" aria-label="Bar {bar + 1}">
+  <section class="bar" id={id_of_bar(bar)} aria-label="Bar {bar + 1}">
     <BarButton bar={bar}/>
     <Part bar={bar} voice={:dancer} clues={clues} notes={notes} clash={@clash}/>
     <Floor clues={clues} notes={notes}/>
