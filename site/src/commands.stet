@@ -2,6 +2,7 @@
 import widgets/shortcuts { Command }
 import ./game
 import ./history
+import ./remark
 import ./sound/playback
 
 pub type Action =
@@ -43,8 +44,8 @@ fn run_one_of(commands: [Command<Action>], event: KeyEvent) {
   if event.repeat and chosen is not (:undo | :redo) { return }
   match chosen {
     :listen => playback.toggle(playback.playing else :whole_night)
-    :hint => game.advance_hint()
-    :check => game.check()
+    :hint => remark.advance_hint()
+    :check => remark.check()
     :open_try => game.open_try()
     :ink_in => game.ink_in()
     :drop_try => game.drop_try()

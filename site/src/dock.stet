@@ -3,6 +3,7 @@ import icons { Icon }
 import ./address
 import ./game
 import ./history
+import ./remark
 import ./rules/night { Night, address_of }
 import ./sound/controls { EncoreButton, ListenButton }
 import ./start_over
@@ -58,7 +59,7 @@ pub view Dock() {
       } else {
         <HintButton/>
         <button id="pencil" on.click={game.open_try()}><Icon name={icons.pencil}/>"Pencil"</button>
-        <button on.click={game.check()}><Icon name={icons.check}/>"Check"</button>
+        <button on.click={remark.check()}><Icon name={icons.check}/>"Check"</button>
       }
       <div class="edits">
         <EditButton
@@ -85,9 +86,9 @@ pub view Dock() {
 }
 
 view HintButton() {
-  <button class="hint-button" on.click={game.advance_hint()}>
+  <button class="hint-button" on.click={remark.advance_hint()}>
     <Icon name={icons.lightbulb}/>
-    match game.hint {
+    match remark.hint {
       none => "Hint"
       some(:mistake(_)) => "Rub it out"
       some(:step(_)) => "Fill it in"
@@ -124,16 +125,16 @@ view Message() {
         }
       </a>
     }
-  } else if game.hint is some(hint) {
+  } else if remark.hint is some(hint) {
     <p class="hint"><b>"Bar {hint.bar() + 1}: "</b>"{words.explain(hint, game.sheet)}."</p>
-    <button class="ghost icon" aria-label="Put the hint away" on.click={game.put_hint_away()}>
+    <button class="ghost icon" aria-label="Put the hint away" on.click={remark.put_hint_away()}>
       <Icon name={icons.x}/>
     </button>
   } else if game.is_trying {
     <TryMessage/>
-  } else if game.wrong_count is some(count) {
+  } else if remark.wrong_count is some(count) {
     // Each check draws the words anew, so that a screen reader says them even if they're the same.
-    <CountMessage key={game.checks_made} count={count}/>
+    <CountMessage key={remark.checks_in_a_row} count={count}/>
   } else if game.sheet.first_clash() is some((bar, clash)) {
     <p class="clash">{words.report(bar, clash)}</p>
   } else if game.is_untouched {
@@ -160,7 +161,7 @@ view CountMessage(count: Size) {
 // A refusal goes beside a clash's words, and never in their place.
 view TryMessage() {
   <p>
-    if game.refused is some(place) { <b>"{words.refusal(place, game.work.ink())} "</b> }
+    if remark.refused is some(place) { <b>"{words.refusal(place, game.work.ink())} "</b> }
     if game.sheet.first_clash() is some((bar, clash)) {
       <span class="clash">{words.report(bar, clash)}</span>
     } else if game.work.guess() is some(guess) {

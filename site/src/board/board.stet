@@ -2,6 +2,7 @@
 // the broom's row below it.
 import icons { Icon }
 import ../game
+import ../remark
 import ../rules/clash { first_clash }
 import ../rules/clues { Clues }
 import ../rules/notes { Notes }
@@ -16,9 +17,9 @@ fn id_of_bar(bar: Size) -> HtmlName { "bar-{bar + 1}" }
 
 // Turning a phone moves the bar. The height is left out, since a phone changes it as it's scrolled.
 task bring_hint_into_view {
-  restart on game.hint, Window.size().0
+  restart on remark.hint, Window.size().0
 
-  bar = game.hint?.bar() else return
+  bar = remark.hint?.bar() else return
   Window.scroll_into_view(id_of_bar(bar))
 
   // If there's no room for the whole bar, its rows come first.
@@ -31,7 +32,11 @@ pub view Board() {
       <p class="tag"><Icon name={icons.pencil}/>"A try is open"</p>
     }
     for bar, clues in game.sheet.clues key bar {
-      <Bar bar={bar} clues={clues} notes={game.hint?.dead_end_in(bar) else game.sheet.notes[bar]}/>
+      <Bar
+        bar={bar}
+        clues={clues}
+        notes={remark.hint?.dead_end_in(bar) else game.sheet.notes[bar]}
+      />
     }
   </div>
 }

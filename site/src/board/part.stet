@@ -1,5 +1,6 @@
 // One voice's row of beats, and its total.
 import ../game
+import ../remark
 import ../rules/argument { Voice }
 import ../rules/clash { Clash }
 import ../rules/clues { Clues }
@@ -56,7 +57,7 @@ view BeatButton(bar: Size, voice: Voice, beat: Beat, mark: Mark, is_clashing: Bo
     class.settled={game.is_solved}
     class.borrowed={game.sheet.twin(@place) is not none}
     class.clashing={is_clashing}
-    class.hinted={game.is_hinted(@place)}
+    class.hinted={remark.is_hinted(@place)}
     class.supposed={@is_supposed}
     class.pencil={@is_pencil}
     class.guess={@is_guess}

@@ -1,5 +1,6 @@
 // The buttons with which the player names a reply's trick, or crosses one out.
 import ../game
+import ../remark
 import ../rules/argument { Half }
 import ../rules/clash { Clash }
 import ../rules/notes { Mark, Notes }
@@ -40,7 +41,7 @@ view TrickButton(bar: Size, trick: Trick, mark: Mark, is_clashing: Bool) {
     tabindex={if cursor.place == @place { 0 } else { -1 }}
     class="plain trick"
     class.clashing={is_clashing}
-    class.hinted={game.is_hinted(@place)}
+    class.hinted={remark.is_hinted(@place)}
     class.supposed={@is_supposed}
     class.pencil={@is_pencil}
     class.guess={@is_guess}

@@ -63,6 +63,10 @@ pub fn stop() {
   @playhead = none
 }
 
+pub fn stop_band() {
+  if @playing == :finale { stop() }
+}
+
 // Sounds one hit at once, as it's marked.
 pub fn strike(voice: Voice, beat: Beat, is_pencil: Bool) {
   claim before Speaker.play(sound, _) { sound == sound_of(voice, beat, is_pencil) }
