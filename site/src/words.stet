@@ -21,12 +21,13 @@ pub fn beat_state(voice: Voice, mark: Mark) -> Text {
   }
 }
 
-// Ends a mark's label, for those who can't see how it's drawn.
-pub table mark_suffix(is_supposed: Bool, is_pencil: Bool, is_guess: Bool) -> Str {
-  true | _    | _    => ", supposed"
-  _    | _    | true => ", in pencil, the guess"
-  _    | true | _    => ", in pencil"
-  _    | _    | _    => ""
+// How a mark is shown. The guess is in pencil too, and a blank counts as ink. `suffix` ends the
+// mark's label, for those who can't see how it's drawn.
+pub table Look | suffix: Str {
+  ink          | ""
+  pencil       | ", in pencil"
+  guess        | ", in pencil, the guess"
+  supposed     | ", supposed"
 }
 
 // Why the pencil can't go here.

@@ -1,6 +1,5 @@
 // One voice's row of beats, and its total.
 import ../game
-import ../remark
 import ../rules/argument { Voice }
 import ../rules/clash { Clash }
 import ../rules/clues { Clues }
@@ -9,6 +8,7 @@ import ../rules/rhythm { Beat, beats_in_bar }
 import ../rules/sheet { Place }
 import ../sound/playback
 import ../words
+import ./cell { CellButton }
 import ./cursor
 
 pub view Part(bar: Size, voice: Voice, clues: Clues, notes: Notes, clash: Clash?) {
@@ -42,40 +42,27 @@ pub view Part(bar: Size, voice: Voice, clues: Clues, notes: Notes, clash: Clash?
 view BeatButton(bar: Size, voice: Voice, beat: Beat, mark: Mark, is_clashing: Bool) {
   live place = Place { bar, cell: :beat(voice, beat) }
   live is_printed = game.sheet.is_printed(@place)
-  live is_supposed = mark != game.sheet.mark(@place)
-  live is_pencil = game.work.is_in_pencil(@place)
-  live is_guess = game.work.is_guess(@place)
-  live suffix = words.mark_suffix(@is_supposed, @is_pencil, @is_guess)
   live is_playing = playback.playing is not some(:example(_)) and playback.is_at(bar, voice, beat)
   live state = "{if @is_printed { "known " } else { "" }}{words.beat_state(voice, mark)}"
 
-  <button
-    id={cursor.id_of(@place)}
-    tabindex={if cursor.place == @place { 0 } else { -1 }}
-    class="plain beat"
+  <CellButton
+    place={@place}
+    mark={mark}
+    is_clashing={is_clashing}
+    label="{voice.name}, beat {beat + 1}: {@state}"
+    class="beat"
     class.printed={@is_printed}
     class.settled={game.is_solved}
     class.borrowed={game.sheet.twin(@place) is not none}
-    class.clashing={is_clashing}
-    class.hinted={remark.is_hinted(@place)}
-    class.supposed={@is_supposed}
-    class.pencil={@is_pencil}
-    class.guess={@is_guess}
     class.tied={cursor.is_tied_to_pointer(@place)}
     class.playing={@is_playing}
-    data-mark={mark.name}
     data-beat={beat + 1}
-    aria-label="Bar {bar + 1}, {voice.name}, beat {beat + 1}: {@state}{@suffix}"
-    on.focus={cursor.move_to(@place)}
     on.blur={cursor.point_at(none)}
     on.pointerenter={cursor.point_at(@place)}
     on.pointerleave={cursor.point_at(none)}
-    on.keydown={cursor.press(event)}
-    on.click={game.cycle(@place)}
-    on.contextmenu.prevent={game.toggle(@place, :no)}
   >
     <span class="tile"></span>
-  </button>
+  </CellButton>
 }
 
 view VoiceIcon(voice: Voice) {

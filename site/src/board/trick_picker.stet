@@ -1,13 +1,10 @@
 // The buttons with which the player names a reply's trick, or crosses one out.
-import ../game
-import ../remark
 import ../rules/argument { Half }
 import ../rules/clash { Clash }
 import ../rules/notes { Mark, Notes }
 import ../rules/sheet { Place }
 import ../rules/trick { Trick }
-import ../words
-import ./cursor
+import ./cell { CellButton }
 
 // `ribbon` is the half of the reply that a ribbon leaves from, if one does.
 pub view TrickPicker(bar: Size, notes: Notes, clash: Clash?, ribbon: Half?) {
@@ -29,33 +26,17 @@ pub view TrickPicker(bar: Size, notes: Notes, clash: Clash?, ribbon: Half?) {
 }
 
 view TrickButton(bar: Size, trick: Trick, mark: Mark, is_clashing: Bool) {
-  live place = Place { bar, cell: :trick(trick) }
-  live is_supposed = mark != game.sheet.mark(@place)
-  live is_pencil = game.work.is_in_pencil(@place)
-  live is_guess = game.work.is_guess(@place)
-  live suffix = words.mark_suffix(@is_supposed, @is_pencil, @is_guess)
-  live state = if mark == :no { ", crossed out" } else { "" }
-
-  <button
-    id={cursor.id_of(@place)}
-    tabindex={if cursor.place == @place { 0 } else { -1 }}
-    class="plain trick"
-    class.clashing={is_clashing}
-    class.hinted={remark.is_hinted(@place)}
-    class.supposed={@is_supposed}
-    class.pencil={@is_pencil}
-    class.guess={@is_guess}
-    data-mark={mark.name}
-    aria-label="Bar {bar + 1}, {trick.label}{@state}{@suffix}"
+  <CellButton
+    place={Place { bar, cell: :trick(trick) }}
+    mark={mark}
+    is_clashing={is_clashing}
+    label="{trick.label}{if mark == :no { ", crossed out" } else { "" }}"
+    class="trick"
     aria-pressed={mark == :yes}
-    on.focus={cursor.move_to(@place)}
-    on.keydown={cursor.press(event)}
-    on.click={game.cycle(@place)}
-    on.contextmenu.prevent={game.toggle(@place, :no)}
   >
     <TrickIcon trick={trick}/>
     <span>{trick.label}</span>
-  </button>
+  </CellButton>
 }
 
 // Each icon is a sketch of the threads that its trick draws through the floor.
