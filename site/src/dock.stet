@@ -10,7 +10,8 @@ import ./start_over
 import ./story { chapter_for }
 import ./words
 
-// What decides which buttons the dock has.
+// The focus is handed on when one of these changes. A hint changes the buttons too, but it's left
+// out, since putting one away hands the focus to nothing.
 data Stage { night: Night, is_solved: Bool, is_trying: Bool, can_rule_out: Bool }
 
 // The id of the button that gets the focus, if this change removes or disables the one that has it.
@@ -130,44 +131,37 @@ view Message() {
     <button class="ghost icon" aria-label="Put the hint away" on.click={remark.put_hint_away()}>
       <Icon name={icons.x}/>
     </button>
-  } else if game.is_trying {
-    <TryMessage/>
-  } else if remark.wrong_count is some(count) {
-    // Each check draws the words anew, so that a screen reader says them even if they're the same.
-    <CountMessage key={remark.checks_in_a_row} count={count}/>
-  } else if game.sheet.first_clash() is some((bar, clash)) {
-    <p class="clash">{words.report(bar, clash)}</p>
-  } else if game.is_untouched {
-    <p>"Click a beat once for a hit, and twice for a rest."</p>
-  } else if game.sheet.count_named() == game.sheet.notes.size {
-    <p>"Every trick is named, but it isn't solved yet. Follow the threads to the blank beats."</p>
   } else {
-    <p>
-      "{game.sheet.count_named()} of {game.sheet.notes.size} tricks named. Nothing clashes so far."
-    </p>
+    // A new key draws the words anew, so that a screen reader says them even if they're the same.
+    <Status key={(game.is_trying, remark.checks_in_a_row)}/>
   }
 }
 
-view CountMessage(count: Size) {
+// A count or a refusal goes beside a clash's words, and never in their place.
+view Status() {
   <p>
-    <b class="count">{words.report_count(count)}</b>
+    if remark.wrong_count is some(count) { <b class="count">{words.report_count(count)}</b> }
+    if remark.refused is some(place) { <b>"{words.refusal(place, game.work.ink())} "</b> }
     if game.sheet.first_clash() is some((bar, clash)) {
-      " "
+      if remark.wrong_count is not none { " " }
       <span class="clash">{words.report(bar, clash)}</span>
+    } else if remark.wrong_count is none {
+      {usual_words()}
     }
   </p>
 }
 
-// A refusal goes beside a clash's words, and never in their place.
-view TryMessage() {
-  <p>
-    if remark.refused is some(place) { <b>"{words.refusal(place, game.work.ink())} "</b> }
-    if game.sheet.first_clash() is some((bar, clash)) {
-      <span class="clash">{words.report(bar, clash)}</span>
-    } else if game.work.guess() is some(guess) {
-      "{words.describe_guess(guess, game.sheet)} Nothing clashes so far."
-    } else {
-      "A try is open, and your first mark in pencil will be the guess."
-    }
-  </p>
+fn usual_words() -> Text {
+  (named, bars) = (game.sheet.count_named(), game.sheet.notes.size)
+  if game.work.guess() is some(guess) {
+    "{words.describe_guess(guess, game.sheet)} Nothing clashes so far."
+  } else if game.is_trying {
+    "A try is open, and your first mark in pencil will be the guess."
+  } else if game.is_untouched {
+    "Click a beat once for a hit, and twice for a rest."
+  } else if named == bars {
+    "Every trick is named, but it isn't solved yet. Follow the threads to the blank beats."
+  } else {
+    "{named} of {bars} tricks named. Nothing clashes so far."
+  }
 }

@@ -89,7 +89,7 @@ test "solving by hints, or unsolving, hands the focus to Listen, unless it's on 
   for _ in 0..48 { tab.press("enter") }
   expect tab.is_visible("Monday, solved") and tab.is_focused("Listen")
   tab.press("tab")
-  expect tab.is_focused(css("#listen + button"))
+  expect tab.is_focused("Enough")
   tab.press("ctrl+z")
   expect not tab.is_visible("Monday, solved") and tab.is_focused("Listen")
   tab.press_in(beat(1, "dancer", 2), "ctrl+shift+z")
