@@ -22,6 +22,8 @@ pub fn click(edit work: Work, place: Place, previous: Renaming?) -> Renaming? {
     none
   }
 
+  // Going back must undo that one click and nothing else, even if `previous` is stale, or a click
+  // could change a try's ink. So making the click again has to give just the work that's here now.
   if mark == :no
       and previous is some(earlier)
       and earlier.place == place

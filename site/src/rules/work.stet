@@ -6,6 +6,8 @@ import ./notes { Mark }
 import ./sheet { Place, Sheet }
 import ./trick { Trick }
 
+part work_lemmas
+
 // `ink` is the sheet as it was when the try was opened. `pencil` has the first end of each mark
 // that has been made since, from the oldest to the newest.
 data Trial { ink: Sheet, pencil: List<Place> = [] }
@@ -113,46 +115,13 @@ pub fn Work.write(edit self, place: Place, mark: Mark) {
   claim if old @guess() is some(guess) and @sheet.mark(guess) != :blank { @guess() == guess }
 
   if @refuses(place) { return }
+  proof writing_spares_other_marks(self, place, mark)
+
   is_new = @sheet.mark(place) == :blank and mark != :blank
-  spec before = @sheet
-  spec end = @sheet.first_end(place)
-  prove end.bar < @sheet.clues.size
-    and @sheet.first_end(end) == end
-    and @sheet.mark(end) == @sheet.mark(place)
   @sheet.write(place, mark)
   if edit @trial is some(trial) {
-    prove every other: Place {
-      if other.bar < @sheet.clues.size { @sheet.first_end(other) == before.first_end(other) }
-    }
-
-    prove @sheet.mark(end) == mark and trial.ink.mark(end) == :blank
-    prove every other: Place {
-      if other.bar < @sheet.clues.size and before.first_end(other) == other and other != end {
-        @sheet.mark(other) == before.mark(other)
-          or (@sheet.mark(other) == :blank and trial.ink.mark(other) == :blank)
-      }
-    }
-
-    prove every other in trial.pencil {
-      other.bar < @sheet.clues.size and trial.ink.mark(other) == :blank
-    }
-
-    spec older = trial.pencil
-    if is_new and mark == :no {
-      prove every other in older { other != end and @sheet.mark(other) == before.mark(other) }
-      proof filter_all(older, it => @sheet.mark(it) != :blank)
-    }
-
+    proof marked_places_keep_their_ages(trial.pencil, @sheet)
     trial.pencil.retain(it => @sheet.mark(it) != :blank)
-    prove if is_new and mark == :no { trial.pencil == older }
-    prove every other: Place {
-      trial.pencil.has(other) == (older.has(other) and @sheet.mark(other) != :blank)
-    }
-
-    prove if older.first() is some(guess) and @sheet.mark(guess) != :blank {
-      trial.pencil.first() == guess
-    }
-
     if is_new { trial.pencil.push(@sheet.first_end(place)) }
   }
 }
