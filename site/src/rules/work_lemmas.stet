@@ -57,7 +57,5 @@ proof fn marked_places_keep_their_ages(pencil: List<Place>, sheet: Sheet) {
   claim if pencil.first() is some(guess) and sheet.mark(guess) != :blank { kept.first() == guess }
 
   // If none is blank, the list is as it was.
-  claim if every place in pencil { sheet.mark(place) != :blank } { kept == pencil } by {
-    filter_all(pencil, it => sheet.mark(it) != :blank)
-  }
+  claim if every place in pencil { sheet.mark(place) != :blank } { kept == pencil }
 }
