@@ -3,7 +3,10 @@
 
 import random
 
-from browser import expect, open_tab
+from browser import button, expect, open_tab
+from player import MONDAY, PENCIL, UNDO
+
+CHECK = button("Check")
 
 WATCH = """() => {
     const status = document.querySelector("[role=status]")
@@ -15,8 +18,8 @@ WATCH = """() => {
 }"""
 
 
-def open_monday(tab):
-    tab.visit("?week=1&day=monday")
+def watch_monday(tab):
+    tab.visit(MONDAY)
     tab.run(WATCH)
 
 
@@ -27,7 +30,7 @@ def announced(tab):
 
 
 def check_second_check(tab):
-    open_monday(tab)
+    watch_monday(tab)
     tab.click("#beat-1-dancer-7", button="right")
     announced(tab)
     for press in [1, 2, 3]:
@@ -36,25 +39,25 @@ def check_second_check(tab):
         shown = tab.run("() => document.body.innerText")
         expect("how often the page says it", shown.count("1 mark is wrong."), 1)
 
-    tab.click("[aria-label=Undo]")
+    tab.click(UNDO)
     expect("what's left after one Undo", tab.texts(".count, [data-mark=no]"), [])
 
 
 def check_at_random(tab):
     """Whatever came before, a check is announced once, and an idle key or click never is."""
-    open_monday(tab)
+    watch_monday(tab)
     rng = random.Random(1)
     cells = ["#beat-1-dancer-1", "#beat-1-dancer-2", "#beat-1-broom-6", "#trick-1-invert"]
-    moves = ["c", "#pencil + button"] * 4 + ["h", "p", "d", "d", "m"] + cells
+    moves = ["c", CHECK] * 4 + ["h", "p", "d", "d", "m"] + cells
     for turn in range(200):
-        move, before, can_check = rng.choice(moves), tab.texts(".message"), tab.texts("#pencil")
-        if len(move) == 1:
+        move, before, can_check = rng.choice(moves), tab.texts(".message"), tab.texts(PENCIL)
+        if move not in cells + [CHECK]:
             tab.press(move)
         elif tab.texts(move):
             tab.click(move)
         spoken, after = announced(tab), tab.texts(".message")
-        is_check = can_check and move in ["c", "#pencil + button"]
-        opens_or_ends_try = tab.texts("#pencil") != can_check
+        is_check = can_check and move in ["c", CHECK]
+        opens_or_ends_try = tab.texts(PENCIL) != can_check
         expected = after if is_check or opens_or_ends_try or after != before else []
         expect(f"what {move} announces on turn {turn}, after {before}", spoken, expected)
 

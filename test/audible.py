@@ -4,7 +4,11 @@
 The page tests put a fake in the speaker's place, so only this hears the real one.
 """
 
-from browser import expect, open_tab, wait_until
+from browser import button, expect, open_tab, wait_until
+from player import MONDAY, PENCIL, solve_by_hints
+
+SLOW, MUTE = button("Slow"), button("Mute")
+ENCORE, FIRST_BAR = button("Encore"), button("Listen to bar 1")
 
 # Gives the page a real AudioContext whose destination is recorded. For each block of 128 samples,
 # `blocks` has the highest level, and how many times the wave crosses zero.
@@ -71,7 +75,7 @@ def peaks(tab, act):
 
 def check_pencil(tab):
     """Compares a pencil tap on 5 with the inked one on 7, and a knock on 2 with the one on 3."""
-    tab.click("#pencil")
+    tab.click(PENCIL)
     [marked_tap] = peaks(tab, lambda: tab.click("#beat-1-dancer-5"))
     [marked_knock] = peaks(tab, lambda: tab.click("#beat-1-broom-2"))
     beats = peaks(tab, lambda: play_first_bar(tab))
@@ -81,27 +85,24 @@ def check_pencil(tab):
     for pencil, ink in pairs:
         levels = f"pencil at {pencil:.2f}, between a tick at {tick:.2f} and ink at {ink:.2f}"
         expect(levels, 1.5 * tick < pencil < 0.6 * ink, True)
-    tab.click("#ink-in + button")
+    tab.click(button("Drop it"))
 
 
 def play_first_bar(tab):
-    tab.click("#bar-1 .bar-button")
-    wait_until("the bar has been played", lambda: tab.texts("[aria-label='Listen to bar 1']"))
+    tab.click(FIRST_BAR)
+    wait_until("the bar has been played", lambda: tab.texts(FIRST_BAR))
 
 
 def play_encore(tab):
     tab.click(ENCORE)
-    wait_until("the band has finished", lambda: tab.texts(ENCORE) == ["Encore"])
+    wait_until("the band has finished", lambda: tab.texts(ENCORE))
 
-
-SLOW, MUTE = ".options > button:nth-of-type(1)", ".options > button:nth-of-type(2)"
-ENCORE = ".listen + button"
 
 with open_tab() as tab:
     # The page's content policy would refuse the recorder's script.
     tab.call("Page.setBypassCSP", enabled=True)
     tab.resize(1280, 800)
-    tab.visit("?week=1&day=monday")
+    tab.visit(MONDAY)
     tab.run(RECORDER)
 
     expect("the very first mark", hear(tab, lambda: tab.click("#beat-1-dancer-2")), "t")
@@ -116,9 +117,8 @@ with open_tab() as tab:
     check_pencil(tab)
     tab.click(SLOW)
 
-    while tab.texts(".hint-button"):
-        tab.click(".hint-button")
-    tab.click(ENCORE)
+    solve_by_hints(tab)
+    tab.click(button("Enough"))
     levels = [level for level, _ in record(tab, lambda: play_encore(tab))]
     seconds_heard = sum(level > SILENCE for level in levels) / BLOCKS_IN_SECOND
 

@@ -20,6 +20,20 @@ import time
 # A script that takes this many seconds has hung.
 TIME_LIMIT = 300
 
+# Any function that's run in the page can call these. A target is a CSS selector, or what `button`
+# returns.
+HELPERS = """
+    const all = (target, root = document) => target.button
+        ? all("button", root).filter(it => (it.ariaLabel ?? it.textContent) == target.button)
+        : [...root.querySelectorAll(target)]
+    const box = element => element.getBoundingClientRect()
+"""
+
+
+def button(name):
+    """The target for a button, by the name that a person would know it by."""
+    return {"button": name}
+
 
 class Tab:
     def __init__(self, commands, replies, origin):
@@ -47,7 +61,7 @@ class Tab:
 
     def run(self, function, *arguments):
         """Calls a JavaScript function in the page, and waits for its result."""
-        expression = f"({function})(...{json.dumps(arguments)})"
+        expression = f"{{ {HELPERS}; ({function})(...{json.dumps(arguments)}) }}"
         reply = self.call(
             "Runtime.evaluate", expression=expression, awaitPromise=True, returnByValue=True
         )
@@ -65,34 +79,41 @@ class Tab:
         """This is the browser's own setting, which is 16 by default. It leaves the zoom alone."""
         self.call("Page.setFontSizes", fontSizes={"standard": pixels})
 
+    def set_touch(self, has_touch):
+        self.call("Emulation.setTouchEmulationEnabled", enabled=has_touch)
+
     def visit(self, query):
         """Opens a night with no marks on it."""
         self.call("Storage.clearDataForOrigin", origin=self.origin, storageTypes="local_storage")
         self.call("Page.navigate", url=f"{self.origin}/{query}")
         wait_until("the board is drawn", lambda: self.texts(".bar"))
 
-    def texts(self, selector):
-        return self.run("it => [...document.querySelectorAll(it)].map(e => e.textContent)", selector)
+    def texts(self, target):
+        return self.run("target => all(target).map(it => it.textContent)", target)
 
-    def boxes(self, selector):
+    def boxes(self, target):
         """Each match's left, top, right and bottom in the window."""
-        return self.run(
-            """it => [...document.querySelectorAll(it)].map(e => e.getBoundingClientRect())
-                .map(box => [box.left, box.top, box.right, box.bottom])""",
-            selector,
-        )
+        edges = "it => [it.left, it.top, it.right, it.bottom]"
+        return self.run(f"target => all(target).map(box).map({edges})", target)
 
     def settle(self):
         """Waits until the page has been drawn."""
         self.run("() => new Promise(it => requestAnimationFrame(() => requestAnimationFrame(it)))")
 
-    def scroll_to(self, selector):
-        self.run("it => document.querySelector(it).scrollIntoView({block: 'center'})", selector)
+    def scroll_to(self, target):
+        self.run("target => all(target)[0].scrollIntoView({block: 'center'})", target)
 
-    def click(self, selector, button="left"):
+    def focus(self, target):
+        self.run("target => all(target)[0].focus()", target)
+
+    def activate(self, target):
+        """Presses a button without scrolling to it, or moving the pointer or the focus."""
+        self.run("target => all(target)[0].click()", target)
+
+    def click(self, target, button="left"):
         """Clicks with the mouse, which a browser takes as leave to make a sound."""
-        self.scroll_to(selector)
-        [(left, top, right, bottom)] = self.boxes(selector)
+        self.scroll_to(target)
+        [(left, top, right, bottom)] = self.boxes(target)
         for kind in ["mousePressed", "mouseReleased"]:
             self.call(
                 "Input.dispatchMouseEvent",

@@ -5,14 +5,13 @@ The first Sunday has the most bars, and a hint within a letter of the longest th
 """
 
 from browser import expect, open_tab
+from player import HINT, PUT_HINT_AWAY, SUNDAY, UNDO, press_hint
 
 # README.md's two smallest screens. Then a larger phone, and low screens of the widths at which the
 # layout changes.
 SMALLEST = [(667, 320), (360, 640)]
 LARGER = [(844, 390), (720, 320), (721, 320), (1040, 320), (1041, 320), (1280, 320)]
 LARGER += [(600, 640), (601, 640), (720, 640), (721, 640)]
-
-SUNDAY = "?week=1&day=sunday"
 
 # Only the hints that suppose something have this many letters.
 LONG = 150
@@ -35,10 +34,6 @@ OUT_OF_VIEW = """() => {
 }"""
 
 
-def press_hint(tab):
-    tab.run("() => document.querySelector('.hint-button').click()")
-
-
 def check_hint(tab, where):
     tab.settle()
     expect(f"out of view {where}, for {tab.texts('.hint')}", tab.run(OUT_OF_VIEW), [])
@@ -53,11 +48,11 @@ def ask_from(tab, share):
 def check_steps(tab, where, least_letters):
     """Each hint of at least this length is asked for from both ends of the page."""
     tab.visit(SUNDAY)
-    while tab.texts(".hint-button"):
+    while tab.texts(HINT):
         press_hint(tab)
         if len(tab.texts(".hint")[0]) >= least_letters:
             for share in [0, 1]:
-                tab.run("() => document.querySelector('.message button').click()")
+                tab.activate(PUT_HINT_AWAY)
                 ask_from(tab, share)
                 check_hint(tab, where)
         press_hint(tab)
@@ -71,7 +66,7 @@ def check_mistakes(tab, where):
             tab.click(f"#trick-{bar}-{trick}")
             ask_from(tab, bar % 2)
             check_hint(tab, where)
-            tab.click("[aria-label=Undo]")
+            tab.click(UNDO)
 
 
 def check_staying(tab, where):
@@ -82,15 +77,15 @@ def check_staying(tab, where):
     for width, height in SMALLEST * 2:
         tab.resize(width, height)
         check_hint(tab, f"once turned to {width} by {height} {where}")
-        for button in [".hint-button", ".message button"] * 3:
-            tab.run("it => document.querySelector(it).focus()", button)
+        for button in [HINT, PUT_HINT_AWAY] * 3:
+            tab.focus(button)
         check_hint(tab, f"with the focus on its buttons at {width} by {height} {where}")
 
 
 with open_tab() as tab:
     # Buttons are larger under a finger.
     for has_touch, pointer in [(False, "with a mouse"), (True, "by touch")]:
-        tab.call("Emulation.setTouchEmulationEnabled", enabled=has_touch)
+        tab.set_touch(has_touch)
         for width, height in SMALLEST:
             tab.resize(width, height)
             check_steps(tab, f"at {width} by {height} {pointer}", 0 if has_touch else LONG)

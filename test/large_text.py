@@ -4,10 +4,9 @@
 import random
 
 from browser import expect, open_tab
-from visible import Scene, check_cards, check_clues, check_marks
-from visible import read_floor, read_ribbon, read_row
-
-SUNDAY = "?week=1&day=sunday"
+from pictures import Scene, read_bar
+from player import MONDAY, PENCIL, SUNDAY, THURSDAY
+from sights import check_cards, check_clues, check_marks
 
 WIDTHS = [320, 360, 601, 667, 768, 1041, 1100, 1280, 1440]
 
@@ -79,18 +78,16 @@ FAULTS = """() => {
     return faults
 }"""
 
-MARKS = """() => Object.fromEntries(
-    [...document.querySelectorAll("[data-mark]")].map(cell => [cell.id, cell.dataset.mark]))"""
+MARKS = """() => Object.fromEntries(all("[data-mark]").map(it => [it.id, it.dataset.mark]))"""
 
 
 def check_monday(tab):
     tab.set_font_size(24)
     tab.resize(1100, 700)
-    tab.visit("?week=1&day=monday")
+    tab.visit(MONDAY)
     before = tab.run(MARKS)
     bar = Scene(tab, "#bar-1")
-    seen = [read_row(bar, "dancer"), read_floor(bar), read_row(bar, "broom"), read_ribbon(bar)]
-    expect("Monday's first bar", seen, ["X??X???? 4", ".*......", "??X????X", "....vvvv"])
+    expect("Monday's first bar", read_bar(bar), ["X??X???? 4", ".*......", "??X????X", "....vvvv"])
     expect("its total", bar.legible_texts(".total"), ["4 taps"])
 
     tab.click("#beat-1-dancer-2")
@@ -122,19 +119,19 @@ def check_layouts(tab):
     check_sizes(tab, "Sunday", [(size, width) for size in [20, 24, 32] for width in WIDTHS])
 
     # Thursday has totals of knocks, which are wider than those of taps.
-    tab.visit("?week=1&day=thursday")
+    tab.visit(THURSDAY)
     check_sizes(tab, "Thursday", [(size, 320) for size in range(16, 33)])
 
     # A name is bold in ink and slanted in pencil, and the guess wears a badge.
     tab.visit(SUNDAY)
     for bar, trick in [(2, "reverse"), (3, "stretch"), (6, "reverse")]:
         tab.click(f"#trick-{bar}-{trick}")
-    for target in ["#pencil", "#beat-1-broom-2", "#trick-1-reverse"]:
+    for target in [PENCIL, "#beat-1-broom-2", "#trick-1-reverse"]:
         tab.click(target)
     check_sizes(tab, "a try", draw_sizes(tab, [16, 19, 24, 32], rng))
-    tab.call("Emulation.setTouchEmulationEnabled", enabled=True)
+    tab.set_touch(True)
     check_sizes(tab, "a try by touch", [(size, width) for size in [20, 32] for width in WIDTHS])
-    tab.call("Emulation.setTouchEmulationEnabled", enabled=False)
+    tab.set_touch(False)
 
 
 def check_pictures(tab):

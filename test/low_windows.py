@@ -4,8 +4,7 @@
 import itertools
 
 from browser import expect, open_tab
-
-SUNDAY = "?week=1&day=sunday"
+from player import HINT, SUNDAY, TUESDAY, WEDNESDAY, solve_by_hints
 
 FONT_SIZES = [16, 23, 32]
 WINDOWS = [(320, 180), (320, 256), (320, 640), (455, 216), (601, 400), (740, 180), (1100, 300)]
@@ -73,7 +72,7 @@ def show_long_hint(tab):
 
 
 def show_count_and_clash(tab):
-    tab.visit("?week=1&day=wednesday")
+    tab.visit(WEDNESDAY)
     for target in ["#beat-1-dancer-2", "#beat-1-broom-2", "#trick-1-invert"]:
         tab.click(target)
     tab.press("c")
@@ -85,10 +84,9 @@ def show_refusal_and_clash(tab):
     tab.click("#beat-1-dancer-2")
 
 
-def show_ending(tab, night="?week=1&day=tuesday"):
+def show_ending(tab, night=TUESDAY):
     tab.visit(night)
-    while tab.texts(".hint-button"):
-        tab.press("h")
+    solve_by_hints(tab)
 
 
 def show_far_ending(tab):
@@ -103,7 +101,7 @@ def check_every_message(tab):
         tab.resize(1280, 800)
         show(tab)
         for has_touch, font_size in itertools.product([False, True], FONT_SIZES):
-            tab.call("Emulation.setTouchEmulationEnabled", enabled=has_touch)
+            tab.set_touch(has_touch)
             tab.set_font_size(font_size)
             for width, height in WINDOWS:
                 tab.resize(width, height)
@@ -113,7 +111,7 @@ def check_every_message(tab):
                 check_board_height(tab, height, where)
                 expect(f"words that can't be read {where}", tab.run(UNREADABLE), [])
                 expect(f"controls that can't be reached {where}", tab.run(UNREACHABLE), [])
-        tab.call("Emulation.setTouchEmulationEnabled", enabled=False)
+        tab.set_touch(False)
 
 
 def check_board_height(tab, height, where):
@@ -134,7 +132,7 @@ def check_long_hint(tab):
         tab.resize(320, height)
         check_board_height(tab, height, f"at 320 by {height}")
 
-    tab.click(".hint-button")
+    tab.click(HINT)
     expect("that the rest is filled in", len(tab.texts("#beat-1-dancer-1[data-mark=no]")), 1)
 
 

@@ -2,11 +2,12 @@
 """Makes visible.py's checks where the browser picks the colors: in high contrast, and on paper."""
 
 from browser import open_tab
-from visible import PENCIL, check_cards, check_clues, check_pencil, check_screen, open_try
+from player import SUNDAY
+from sights import PENCIL_MARKS, check_cards, check_clues, check_pencil, check_screen, open_try
 
 # A printer leaves backgrounds out unless a page asks for them, but a screenshot doesn't.
 SAVE_INK = """() => {
-    for (const element of document.querySelectorAll("*"))
+    for (const element of all("*"))
         element.toggleAttribute("saves-ink", getComputedStyle(element).printColorAdjust != "exact")
     document.head.appendChild(document.createElement("style")).textContent =
         "[saves-ink], [saves-ink]::after { background: none !important; transition: none }"
@@ -23,11 +24,11 @@ with open_tab() as tab:
 
     tab.resize(740, 1000)
     tab.call("Emulation.setEmulatedMedia", media="print")
-    tab.visit("?week=1&day=sunday")
+    tab.visit(SUNDAY)
     tab.run(SAVE_INK)
     for check in [check_clues, check_cards]:
         check(tab, "on paper")
 
-    open_try(tab, PENCIL[0])
+    open_try(tab, PENCIL_MARKS[0])
     tab.run(SAVE_INK)
     check_pencil(tab, "on paper")

@@ -1,292 +1,10 @@
 #!/usr/bin/env -S python3 -B
-"""Reads a night's clues from pictures of the built page, on a laptop, a tablet and a phone.
-
-The page tests read the markup, and can't tell if a clue is faint, covered or in the wrong place.
-This takes a picture with a thing and one without it. The pixels that plainly differ are its ink, so
-the page may be restyled freely, as long as the ink stays where a player would look for it.
-"""
-
-import base64
-import math
-
-from browser import expect, open_tab
-
-SCREENS = [(1280, 800), (768, 1024), (360, 740)]
-
-# The least contrast that counts as ink, on WCAG's scale from 1 to 21. Text needs the bold one, and
-# so does a thing that's lit, to tell it from one that isn't.
-SHAPE_CONTRAST = 2
-BOLD_CONTRAST = 3
-
-# The first Sunday, which has every kind of clue. setter.tests pins the same puzzle. Each bar has
-# its taps, its floor, its knocks and where its ribbon starts. An X is a known hit.
-SUNDAY = [
-    ["???????X 3", "..*.....", "????????", "....vvvv"],
-    ["???????? 3", "........", "????X??X", "vvvv...."],
-    ["?????X?? 4", "rrrrrrrr", "????????", "....vvvv"],
-    ["???????? 5", ".**.....", "????????", "....vvvv"],
-    ["????X??? 3", "rrrrrrrr", "???????X", "vvvv...."],
-    ["???????? 3", "...**...", "X???????", None],
-]
-
-# A hit, a rest, a name and a cross, and the button that marks each.
-PENCIL = [("#beat-1-dancer-3", "left"), ("#beat-1-broom-2", "right")]
-PENCIL += [("#trick-1-reverse", "left"), ("#trick-1-echo", "right")]
-
-DECODE = """async (png, left, top, width, height) => {
-    const bytes = Uint8Array.from(atob(png), letter => letter.charCodeAt(0))
-    const pen = new OffscreenCanvas(width, height).getContext("2d")
-    pen.drawImage(await createImageBitmap(new Blob([bytes])), -left, -top)
-    const reader = new FileReader()
-    reader.readAsDataURL(new Blob([pen.getImageData(0, 0, width, height).data]))
-    await new Promise(done => reader.onload = done)
-    return reader.result.split(",")[1]
-}"""
-
-ADD_STYLE = """rule => {
-    window.extraStyle ??= document.head.appendChild(document.createElement("style"))
-    extraStyle.textContent = "*, ::before, ::after { transition: none !important }" + rule
-}"""
-
-# In high contrast, the browser would put its own color in place of this one.
-NO_TEXT = "forced-color-adjust: none; color: transparent"
-
-LINES_OF_TEXT = """selector => [...document.querySelectorAll(selector)].flatMap(element => {
-    const range = new Range()
-    range.selectNodeContents(element)
-    const lines = [...range.getClientRects()]
-    return (lines.length ? lines : [new DOMRect()]).map(it => [it.left, it.top, it.right, it.bottom])
-})"""
-
-LINEAR = [it / 255 / 12.92 if it <= 10 else ((it / 255 + 0.055) / 1.055) ** 2.4 for it in range(256)]
-
-
-class Picture:
-    """A part of the window, as it looks with one more rule of CSS. Off the window, it's black."""
-
-    def __init__(self, tab, area, rule=""):
-        self.left, self.top = math.floor(area[0]), math.floor(area[1])
-        self.width, self.height = math.ceil(area[2]) - self.left, math.ceil(area[3]) - self.top
-        tab.run(ADD_STYLE, rule)
-        png = tab.call("Page.captureScreenshot", optimizeForSpeed=True)["data"]
-        tab.run(ADD_STYLE, "")
-        pixels = tab.run(DECODE, png, self.left, self.top, self.width, self.height)
-        self.pixels = base64.b64decode(pixels)
-
-    def luminance(self, x, y):
-        if not (0 <= x - self.left < self.width and 0 <= y - self.top < self.height):
-            return 0
-        at = ((y - self.top) * self.width + x - self.left) * 4
-        red, green, blue = self.pixels[at : at + 3]
-        return 0.2126 * LINEAR[red] + 0.7152 * LINEAR[green] + 0.0722 * LINEAR[blue]
-
-
-class Scene:
-    """An element that has been scrolled to, and whatever is drawn on or near it."""
-
-    def __init__(self, tab, selector):
-        tab.scroll_to(selector)
-        self.tab, self.selector = tab, selector
-        [self.area] = tab.boxes(selector)
-        self.picture = Picture(tab, self.area)
-
-    def boxes(self, part):
-        return self.tab.boxes(f"{self.selector} {part}")
-
-    def ink(self, part, boxes, contrast=SHAPE_CONTRAST, style="visibility: hidden"):
-        """How much of each box the part has inked, from 0 to 1."""
-        without = Picture(self.tab, self.area, f"{self.selector} {part} {{ {style} !important }}")
-        return self.differences(without, boxes, contrast)
-
-    def differences(self, without, boxes, contrast=SHAPE_CONTRAST):
-        """How much of each box is plainly different in another picture, from 0 to 1."""
-
-        def is_inked(x, y):
-            darker, lighter = sorted(it.luminance(x, y) + 0.05 for it in [self.picture, without])
-            return lighter / darker >= contrast
-
-        def share(box):
-            left, top, right, bottom = map(round, box)
-            points = [(x, y) for x in range(left, right) for y in range(top, bottom)]
-            return sum(is_inked(x, y) for x, y in points) / max(len(points), 1)
-
-        return [share(box) for box in boxes]
-
-    def legible_texts(self, part):
-        """The text of each match, once every line of it has been found to be large and plain."""
-        selector = f"{self.selector} {part}"
-        lines, texts = self.tab.run(LINES_OF_TEXT, selector), self.tab.texts(selector)
-        shares = self.ink(part, lines, BOLD_CONTRAST, style=NO_TEXT)
-        is_legible = all(line[3] - line[1] >= 11 for line in lines) and min(shares, default=1) > 0.04
-        return texts if is_legible else [f"({text} is illegible)" for text in texts]
-
-
-def spell(shares, least, letter):
-    return "".join(letter if share >= least else "." for share in shares)
-
-
-def read_row(bar, voice):
-    """As in the page tests, X is a known hit, x is a hit, a dot is a rest and ? is a blank."""
-    beats = bar.boxes(f".{voice} .beat")
-    tiles, marks = bar.ink(".tile", beats), bar.ink(".tile::after", beats)
-    row = "".join(
-        "X" if tile > 0.45 else "x" if mark > 0.1 else "." if mark > 0.005 else "?"
-        for tile, mark in zip(tiles, marks)
-    )
-
-    # A total belongs to the row that it's level with.
-    level = [box for box in bar.boxes(f".{voice} .total b") if beats[0][1] < box[3] < beats[0][3]]
-    return " ".join([row] + (bar.legible_texts(f".{voice} .total b") if level else []))
-
-
-def read_floor(bar):
-    taps, knocks = bar.boxes(".dancer .beat"), bar.boxes(".broom .beat")
-    gaps = [(tap[0], tap[3], tap[2], knock[1]) for tap, knock in zip(taps, knocks)]
-    sparks = spell(bar.ink(".spark", gaps), 0.1, "*")
-    rug = spell(bar.ink(".rug", gaps), 0.15, "r")
-    return "".join(spark if over == "." else over for spark, over in zip(sparks, rug))
-
-
-def read_ribbon(bar):
-    """Which beats of the reply it leaves from. It has to arrive at the next bar's first four."""
-    following = bar.boxes("+ .bar .dancer .beat")
-    starts = [(left, end + 1, right, end + 3) for left, _, right, end in bar.boxes(".broom .beat")]
-    ends = [(left, top - 3, right, top - 1) for left, top, right, _ in following]
-    if not following:
-        return None
-
-    # It's half as wide as a row, so anything that covers it shows in one of these strips.
-    left, right = starts[0][0], starts[-1][2]
-    strips = [(left, y, right, y + 4) for y in range(round(starts[0][1]), round(ends[0][1]) - 2, 4)]
-    shares = bar.ink(".ribbon", starts + ends + strips)
-    seen, narrowest = spell(shares[:16], 0.5, "v"), min(shares[16:])
-    if narrowest < 0.4:
-        return f"covered, and only {narrowest:.2f} of a row wide"
-    return seen[:8] if seen[8:] == "vvvv...." else f"from {seen[:8]} to {seen[8:]}"
-
-
-def check_clues(tab, where):
-    for number, expected in enumerate(SUNDAY, 1):
-        bar = Scene(tab, f"#bar-{number}")
-        seen = [read_row(bar, "dancer"), read_floor(bar), read_row(bar, "broom"), read_ribbon(bar)]
-        expect(f"bar {number} {where}", seen, expected)
-
-
-def check_marks(tab, where):
-    tab.click("#beat-1-dancer-2")
-    tab.click("#beat-1-dancer-4", button="right")
-    tab.click("#beat-1-dancer-5")
-    tab.click("#beat-1-broom-3")
-    tab.click("#trick-1-stretch")
-    tab.click(".hint-button")
-    hint = "Bar 1: the dancer's beat 5 isn't a tap."
-    expect(f"a hint {where}", Scene(tab, ".dock").legible_texts(".message p"), [hint])
-
-    tab.click("[aria-label='Put the hint away']")
-    bar = Scene(tab, "#bar-1")
-    rows = [read_row(bar, "dancer"), read_row(bar, "broom")]
-    expect(f"the player's marks {where}", rows, ["?x?.x??X 3", "??x?????"])
-    names = ["Echo", "Reverse", "Invert", "Stretch"]
-    expect(f"the tricks {where}", bar.legible_texts(".trick span"), names)
-    lit = spell(bar.ink(".trick", bar.boxes(".trick"), BOLD_CONTRAST), 0.5, "x")
-    expect(f"the trick that's named {where}", lit, "...x")
-
-
-def check_cards(tab, where):
-    replies = {"echo": ".xx.x...", "reverse": "x...x.xx", "invert": "..x.xxx.", "stretch": "x.x...x."}
-    for name, reply in replies.items():
-        card = Scene(tab, f"aside .trick-card.{name}")
-        rows = spell(card.ink(".hit", card.boxes(".diagram rect"), BOLD_CONTRAST), 0.5, "x")
-        expect(f"the example of {name} {where}", rows, "xx.x...x" + reply)
-
-        # trick_cards.tests checks what the words are.
-        [rule] = tab.texts(f"{card.selector} .rule")
-        expect(f"the rule of {name} {where}", card.legible_texts(".rule"), [rule])
-
-
-def press_hint(tab):
-    tab.run("() => document.querySelector('.hint-button').click()")
-
-
-def restyled(scene, name, others, boxes):
-    """How much of each box would look different, in gray, with other classes in place of one."""
-    swap = """(from, to) => restyled.forEach(it => {
-        it.classList.remove(...from)
-        it.classList.add(...to)
-    })"""
-    scene.tab.run("name => { window.restyled = document.querySelectorAll('.' + name) }", name)
-    scene.tab.run(swap, [name], others)
-    shares = scene.differences(Picture(scene.tab, scene.area), boxes)
-    scene.tab.run(swap, others, [name])
-    return shares
-
-
-def check_supposed_marks(tab, where):
-    """Each kind of mark has to look different when a hint only supposes it."""
-    tab.visit("?week=1&day=sunday")
-    cells, marks = ["beat", "trick"], ["yes", "no"]
-    kinds = [f".{cell}.supposed[data-mark={mark}]" for cell in cells for mark in marks]
-    while not all(tab.texts(f"#bar-1 {kind}") for kind in kinds):
-        press_hint(tab)
-    bar = Scene(tab, "#bar-1")
-    boxes = [bar.boxes(kind)[0] for kind in kinds]
-    shares = restyled(bar, "supposed", [], boxes)
-    alike = [kind for kind, share in zip(kinds, shares) if share < 0.005]
-    expect(f"supposed marks that look like the player's {where}", alike, [])
-
-
-def open_try(tab, guess):
-    """Bar 1 gets each kind of mark in pencil."""
-    tab.visit("?week=1&day=sunday")
-    tab.run("() => document.querySelector('#pencil').click()")
-    marks = [guess] + [it for it in PENCIL if it != guess]
-    for target, button in marks:
-        tab.click(target, button)
-
-
-def check_pencil(tab, where):
-    """Pencil has to look unlike ink, known hits and supposed marks, and the guess to stand out."""
-    bar = Scene(tab, "#bar-1")
-    boxes = [tab.boxes(target)[0] for target, _ in PENCIL]
-    is_guess = [bool(tab.texts(f"{target}.guess")) for target, _ in PENCIL]
-    shares = restyled(bar, "guess", [], boxes)
-    expect(f"the guess {where}, in {shares}", [share > 0.1 for share in shares], is_guess)
-
-    for others in [[], ["supposed"], ["printed"]]:
-        shares = restyled(bar, "pencil", others, boxes)
-        alike = [target for (target, _), share in zip(PENCIL, shares) if share < 0.03]
-        expect(f"pencil that looks like {others or 'ink'} {where}, in {shares}", alike, [])
-
-    names = ["Echo", "Reverse", "Invert", "Stretch"]
-    expect(f"the tricks in pencil {where}", bar.legible_texts(".trick span"), names)
-    tag = Scene(tab, ".board .tag")
-    expect(f"the try's tag {where}", tag.legible_texts(""), ["A try is open"])
-
-
-def check_tries(tab, where):
-    for guess in PENCIL[1:3]:
-        open_try(tab, guess)
-        check_pencil(tab, where)
-
-
-def check_windows(tab, where):
-    tab.visit("?week=1&day=monday")
-    while tab.texts(".hint-button"):
-        press_hint(tab)
-    week = Scene(tab, ".days")
-    lit = spell(week.ink(".window", week.boxes(".window"), BOLD_CONTRAST), 0.5, "x")
-    expect(f"the night that's solved {where}", lit, "x......")
-
-
-def check_screen(tab, where):
-    tab.visit("?week=1&day=sunday")
-    for check in [check_clues, check_marks, check_cards, check_supposed_marks, check_windows]:
-        check(tab, where)
-    check_tries(tab, where)
-
-
-if __name__ == "__main__":
-    with open_tab() as tab:
-        for width, height in SCREENS:
-            tab.resize(width, height)
-            check_screen(tab, f"at {width} by {height}")
+"""Reads a night's clues and marks from pictures of the page, on a laptop, a tablet and a phone."""
+
+from browser import open_tab
+from sights import check_screen
+
+with open_tab() as tab:
+    for width, height in [(1280, 800), (768, 1024), (360, 740)]:
+        tab.resize(width, height)
+        check_screen(tab, f"at {width} by {height}")
