@@ -27,6 +27,33 @@ HELPERS = """
         ? all("button", root).filter(it => (it.ariaLabel ?? it.textContent) == target.button)
         : [...root.querySelectorAll(target)]
     const box = element => element.getBoundingClientRect()
+    const nameOf = element => element.id || element.ariaLabel || element.textContent
+    const middleOf = area => [(area.left + area.right) / 2, (area.top + area.bottom) / 2]
+
+    // Whether a click would miss the element, at the middle of the area or just inside any of its
+    // edges. That's so if something else is on top there, or if it's off the window.
+    const isCovered = (element, area = box(element)) => {
+        const { left, top, right, bottom } = area, [x, y] = middleOf(area)
+        return [[x, y], [left + 1, y], [right - 1, y], [x, top + 1], [x, bottom - 1]]
+            .some(point => !element.contains(document.elementFromPoint(...point)))
+    }
+
+    const overlap = (a, b) => Math.min(a.right, b.right) - Math.max(a.left, b.left) > 0.1
+        && Math.min(a.bottom, b.bottom) - Math.max(a.top, b.top) > 0.1
+
+    // The box of each line of text that's in the element.
+    const wordsIn = element => [element, ...all("*", element)].flatMap(it => [...it.childNodes])
+        .filter(node => node.nodeType == Node.TEXT_NODE && node.data.trim())
+        .flatMap(node => {
+            const range = new Range()
+            range.selectNodeContents(node)
+            return [...range.getClientRects()]
+        })
+
+    // The part of an area that's level with y. It stops a pixel short at each end, since a point is
+    // rounded and could land on the next word.
+    const stripOf = (area, y) =>
+        ({ left: area.left + 1, right: area.right - 1, top: y - 1, bottom: y + 1 })
 """
 
 
@@ -95,6 +122,10 @@ class Tab:
         """Each match's left, top, right and bottom in the window."""
         edges = "it => [it.left, it.top, it.right, it.bottom]"
         return self.run(f"target => all(target).map(box).map({edges})", target)
+
+    def covered(self, target):
+        """The names of the matches that are off the window or under something."""
+        return self.run("target => all(target).filter(it => isCovered(it)).map(nameOf)", target)
 
     def settle(self):
         """Waits until the page has been drawn."""

@@ -16,21 +16,17 @@ LARGER += [(600, 640), (601, 640), (720, 640), (721, 640)]
 # Only the hints that suppose something have this many letters.
 LONG = 150
 
-# A part is in view if it's inside the window, and nothing is over the middle of any of its edges.
-# The dock hides whatever is level with it.
+# The dock hides whatever is level with it. No click can land on a disabled button, so that only has
+# to be inside the window.
 OUT_OF_VIEW = """() => {
-    const words = document.querySelector(".hint"), dock = document.querySelector(".dock")
-    const bar = document.querySelector("#bar-" + words.textContent.match(/\\d+/))
-    const clues = bar.querySelectorAll(".beat, .total, .trick")
-    return [...clues, words, ...dock.querySelectorAll("button")].filter(part => {
-        const { left, top, right, bottom } = part.getBoundingClientRect()
-        const x = (left + right) / 2, y = (top + bottom) / 2
-        const edges = [[left + 1, y], [right - 1, y], [x, top + 1], [x, bottom - 1]]
-        const floor = dock.contains(part) ? innerHeight : dock.getBoundingClientRect().top
-        const isCovered = edges.some(it => !part.contains(document.elementFromPoint(...it)))
+    const [words] = all(".hint"), [dock] = all(".dock")
+    const clues = all(`#bar-${words.textContent.match(/\\d+/)} :is(.beat, .total, .trick)`)
+    return [...clues, words, ...all("button", dock)].filter(part => {
+        const { left, top, right, bottom } = box(part)
+        const floor = dock.contains(part) ? innerHeight : box(dock).top
         return left < 0 || top < 0 || right > innerWidth || bottom > floor
-            || (isCovered && !part.disabled)
-    }).map(part => part.id || part.ariaLabel || part.textContent)
+            || (!part.disabled && isCovered(part))
+    }).map(nameOf)
 }"""
 
 

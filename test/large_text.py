@@ -15,68 +15,64 @@ TURNING_POINTS = """fontSize => [...document.styleSheets].flatMap(sheet => [...s
     .flatMap(rule => [...(rule.conditionText ?? "").matchAll(/width[^\\d]*([\\d.]+)(px|r?em)/g)])
     .map(([, number, unit]) => Math.floor(number * (unit == "px" ? 1 : fontSize)))"""
 
-FAULTS = """() => {
-    const faults = [], all = (selector, root = document) => [...root.querySelectorAll(selector)]
-    const box = it => it.getBoundingClientRect()
-    const middle = it => [(box(it).left + box(it).right) / 2, (box(it).top + box(it).bottom) / 2]
-    const name = it => it.id || it.ariaLabel || it.textContent
-    const overlap = (a, b) => Math.min(a.right, b.right) - Math.max(a.left, b.left) > 0.1
-        && Math.min(a.bottom, b.bottom) - Math.max(a.top, b.top) > 0.1
-    const words = it => [it, ...all("*", it)].flatMap(parent => [...parent.childNodes])
-        .filter(node => node.nodeType == Node.TEXT_NODE && node.data.trim())
-        .flatMap(node => {
-            const range = new Range()
-            range.selectNodeContents(node)
-            return [...range.getClientRects()]
-        })
+# Each of these returns the names of whatever has one kind of fault.
+TOO_WIDE = """() => all("html").filter(it => it.scrollWidth > it.clientWidth).map(_ => "the page")"""
 
-    const page = document.documentElement, cells = all(".beat, .trick"), boxes = cells.map(box)
-    if (page.scrollWidth > page.clientWidth) faults.push("the page is wider than the window")
-    cells.forEach((cell, at) => {
-        if (boxes[at].width < 24) faults.push(`${name(cell)} is ${boxes[at].width} px wide`)
-        if (boxes.slice(0, at).some(it => overlap(it, boxes[at])))
-            faults.push(`${name(cell)} overlaps another`)
-        if (all(".drop").some(it => overlap(box(it), boxes[at])))
-            faults.push(`${name(cell)} covers a ribbon`)
-    })
+NARROW_CELLS = """() => all(".beat, .trick").filter(it => box(it).width < 24).map(nameOf)"""
 
-    for (const control of all("button, nav a")) {
-        const { left, top, right, bottom } = box(control)
-        const spills = it => it.left < left || it.right > right || it.top < top || it.bottom > bottom
-        if (words(control).some(spills)) faults.push(`the words of ${name(control)} spill out`)
-    }
-
-    for (const total of all(".total")) {
-        const row = box(total.parentElement.querySelector(".beats")), y = middle(total)[1]
-        const isAstray = it => it.right > page.clientWidth || boxes.some(cell => overlap(cell, it))
-        if (y < row.top || y > row.bottom || words(total).some(isAstray))
-            faults.push(`the total of ${name(total)} is out of place`)
-    }
-
-    // Each drawing is as wide as its two rows, and comes within a quarter of a beat of both.
-    for (const bar of all(".bar")) {
-        const [taps, knocks] = all(".beats", bar).map(box)
-        const next = bar.nextElementSibling?.querySelector(".beats")
-        const spans = [[".floor", taps, knocks], ...next ? [[".ribbon", knocks, box(next)]] : []]
-        for (const [part, above, below] of spans) {
-            const { left, top, right, bottom } = box(bar.querySelector(part))
-            const isOff = [left - above.left, right - below.right].some(it => Math.abs(it) > 1)
-                || [top - above.bottom, below.top - bottom].some(it => it < -1 || it > taps.width / 32)
-            if (isOff) faults.push(`${bar.id}'s ${part} is out of line`)
-        }
-    }
-
-    // A click on a cell's middle, or just inside any of its edges, has to land on that cell.
-    for (const cell of cells) {
-        scrollBy(0, box(cell).top - 2)
-        const { left, top, right, bottom } = box(cell), [x, y] = middle(cell)
-        const points = [[x, y], [left + 1, y], [right - 1, y], [x, top + 1], [x, bottom - 1]]
-        if (points.some(it => !cell.contains(document.elementFromPoint(...it))))
-            faults.push(`${name(cell)} is covered`)
-    }
-
-    return faults
+OVERLAPPING_CELLS = """() => {
+    const cells = all(".beat, .trick"), boxes = cells.map(box)
+    return cells.filter((_, at) => boxes.slice(0, at).some(it => overlap(it, boxes[at]))).map(nameOf)
 }"""
+
+CELLS_ON_RIBBONS = """() => {
+    const cells = all(".beat, .trick"), ribbons = all(".drop").map(box)
+    return cells.filter(cell => ribbons.some(it => overlap(it, box(cell)))).map(nameOf)
+}"""
+
+COVERED_CELLS = """() => all(".beat, .trick").filter(cell => {
+    scrollBy(0, box(cell).top - 2)
+    return isCovered(cell)
+}).map(nameOf)"""
+
+SPILLED_WORDS = """() => all("button, nav a").filter(control => {
+    const { left, top, right, bottom } = box(control)
+    return wordsIn(control)
+        .some(it => it.left < left || it.right > right || it.top < top || it.bottom > bottom)
+}).map(nameOf)"""
+
+# A total is level with its row, inside the page and clear of every cell.
+STRAY_TOTALS = """() => {
+    const cells = all(".beat, .trick").map(box), width = document.documentElement.clientWidth
+    const isAstray = words => words.right > width || cells.some(cell => overlap(cell, words))
+    return all(".total").filter(total => {
+        const [row] = all(".beats", total.parentElement).map(box), [, y] = middleOf(box(total))
+        return y < row.top || y > row.bottom || wordsIn(total).some(isAstray)
+    }).map(nameOf)
+}"""
+
+# Each drawing is as wide as its two rows, and comes within a quarter of a beat of both.
+STRAY_DRAWINGS = """() => all(".bar").flatMap(bar => {
+    const [taps, knocks] = all(".beats", bar).map(box)
+    const next = bar.nextElementSibling?.querySelector(".beats")
+    const spans = [[".floor", taps, knocks], ...next ? [[".ribbon", knocks, box(next)]] : []]
+    return spans.filter(([part, above, below]) => {
+        const { left, top, right, bottom } = box(bar.querySelector(part))
+        return [left - above.left, right - below.right].some(it => Math.abs(it) > 1)
+            || [top - above.bottom, below.top - bottom].some(it => it < -1 || it > taps.width / 32)
+    }).map(([part]) => `${bar.id} ${part}`)
+})"""
+
+CHECKS = {
+    "what's wider than the window": TOO_WIDE,
+    "cells under 24 px wide": NARROW_CELLS,
+    "cells that overlap another": OVERLAPPING_CELLS,
+    "cells that cover a ribbon": CELLS_ON_RIBBONS,
+    "controls whose words spill out": SPILLED_WORDS,
+    "totals that are out of place": STRAY_TOTALS,
+    "drawings that are out of line": STRAY_DRAWINGS,
+    "cells that a click could miss": COVERED_CELLS,
+}
 
 MARKS = """() => Object.fromEntries(all("[data-mark]").map(it => [it.id, it.dataset.mark]))"""
 
@@ -100,7 +96,9 @@ def check_sizes(tab, what, sizes):
         tab.set_font_size(font_size)
         tab.resize(width, 700)
         tab.settle()
-        expect(f"{what} at font size {font_size}, {width} wide", tab.run(FAULTS)[:5], [])
+        for fault, find in CHECKS.items():
+            where = f"for {what} at font size {font_size}, {width} wide"
+            expect(f"{fault} {where}", tab.run(find)[:5], [])
 
 
 def draw_sizes(tab, font_sizes, rng):

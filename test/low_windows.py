@@ -12,34 +12,26 @@ WINDOWS += [(2100, 180)]
 
 # How far down from the top of the window the board is uncovered, once it's scrolled to there.
 BOARD_HEIGHT = """() => {
-    const board = document.querySelector(".board")
-    scrollBy(0, Math.ceil(board.getBoundingClientRect().top))
+    const [board] = all(".board")
+    scrollBy(0, Math.ceil(box(board).top))
     let y = 0
     while (board.contains(document.elementFromPoint(innerWidth / 2, y))) y++
     return y
 }"""
 
-# The matches that are off the window, or have something over their top, middle or bottom.
-HIDDEN = """selector => [...document.querySelectorAll(selector)].filter(part => {
-    const { left, top, right, bottom } = part.getBoundingClientRect()
-    const found = [top + 1, (top + bottom) / 2, bottom - 1]
-        .map(y => document.elementFromPoint((left + right) / 2, y))
-    return !found.every(it => part.contains(it))
-}).map(part => part.id || part.ariaLabel || part.textContent)"""
-
-# Each line of the dock's words is scrolled to, as far as a person could scroll it.
+# Each line of the dock's words is scrolled to, as far as a person could scroll it. The tops and the
+# bottoms of its letters then have to show.
 UNREADABLE = """() => {
-    const dock = document.querySelector(".dock"), faults = []
+    const [dock] = all(".dock"), faults = []
     const texts = document.createTreeWalker(dock, NodeFilter.SHOW_TEXT), range = new Range()
     while (texts.nextNode()) {
         range.selectNodeContents(texts.currentNode)
         for (let at = 0; at < range.getClientRects().length; at++) {
             const line = () => range.getClientRects()[at], parent = texts.currentNode.parentElement
             if (["auto", "scroll"].includes(getComputedStyle(dock).overflowY))
-                dock.scrollBy(0, line().top - dock.getBoundingClientRect().top - 16)
-            const { left, top, right, bottom, width } = line()
-            const corners = [[left + 2, top + 3], [right - 2, bottom - 3]]
-            if (width > 4 && corners.some(it => !parent.contains(document.elementFromPoint(...it))))
+                dock.scrollBy(0, line().top - box(dock).top - 16)
+            const strips = [line().top + 3, line().bottom - 3].map(y => stripOf(line(), y))
+            if (line().width > 4 && strips.some(it => isCovered(parent, it)))
                 faults.push(texts.currentNode.data)
         }
     }
@@ -47,17 +39,17 @@ UNREADABLE = """() => {
     return faults
 }"""
 
-# The focus has to bring each control into view, and the dock's mustn't move the board to do so.
+# The focus has to bring each control into view, and the dock's mustn't move the board to do so. A
+# button may be taller than the dock, so it's the middle that has to show.
 UNREACHABLE = """() => {
-    const controls = ".dock :is(a, button:enabled), #beat-2-broom-1, #trick-3-echo, #beat-1-dancer-8"
-    return [...document.querySelectorAll(controls)].reverse().filter(control => {
+    const cells = "#beat-2-broom-1, #trick-3-echo, #beat-1-dancer-8"
+    return all(`.dock :is(a, button:enabled), ${cells}`).reverse().filter(control => {
         const before = scrollY
         control.focus()
-        const { left, top, right, bottom } = control.getBoundingClientRect()
-        const points = [left + 3, right - 3].map(x => [x, (top + bottom) / 2])
-        return points.some(it => !control.contains(document.elementFromPoint(...it)))
+        const [, middle] = middleOf(box(control))
+        return isCovered(control, stripOf(box(control), middle))
             || (control.closest(".dock") && scrollY != before)
-    }).map(control => control.id || control.ariaLabel || control.textContent)
+    }).map(nameOf)
 }"""
 
 
@@ -107,7 +99,8 @@ def check_every_message(tab):
                 tab.resize(width, height)
                 tab.settle()
                 pointer = "by touch" if has_touch else "with a mouse"
-                where = f"for {show.__name__} at font size {font_size}, {width} by {height} {pointer}"
+                size = f"font size {font_size}, {width} by {height}"
+                where = f"for {show.__name__} at {size} {pointer}"
                 check_board_height(tab, height, where)
                 expect(f"words that can't be read {where}", tab.run(UNREADABLE), [])
                 expect(f"controls that can't be reached {where}", tab.run(UNREACHABLE), [])
@@ -127,7 +120,7 @@ def check_long_hint(tab):
     expect("how the hint begins", hint[:41], "Bar 1: suppose the dancer taps on beat 1.")
     expect("how it ends", hint[-30:], "So the dancer rests on beat 1.")
     tab.settle()
-    expect("what's hidden of bar 1", tab.run(HIDDEN, "#bar-1 :is(.beat, .floor)"), [])
+    expect("what's hidden of bar 1", tab.covered("#bar-1 :is(.beat, .floor)"), [])
     for height in [180, 256]:
         tab.resize(320, height)
         check_board_height(tab, height, f"at 320 by {height}")
