@@ -1,4 +1,5 @@
 @import "stet/look";
+@import "./dock_room.css";
 
 @palette { color: #f6b73c; gray: cool }
 
@@ -48,36 +49,6 @@ html,
 body {
   background: var(--night);
   color: var(--text);
-}
-
-/* Whatever is scrolled to has to clear the dock at the foot of the window. */
-html {
-  --dock-room: min(10rem, 50dvh);
-
-  scroll-padding: clamp(0px, 50dvh - 7rem, 1rem) 0 var(--dock-room);
-}
-
-/*
- * The dock's own buttons can never clear it, and focusing one would scroll the board away. So while
- * one has the focus, the room is kept by the bars, which are all that's scrolled to then.
- */
-html:has(.dock :focus) {
-  --room-under-bar: var(--dock-room);
-
-  scroll-padding-bottom: 0;
-}
-
-/* In a narrow window, the dock is much taller when it holds a long hint. */
-@media (width <= 37.5em) {
-  html {
-    --dock-room: min(18rem, 50dvh);
-  }
-}
-
-@media (width < 20em) {
-  html {
-    --dock-room: 50dvh;
-  }
 }
 
 button {

@@ -62,14 +62,6 @@
     "broom  broom  broom  tricks"
     ".      ribbon .      ."
     / var(--side) minmax(0, 1fr) var(--total) 13rem;
-  scroll-margin-bottom: var(--room-under-bar, 0px);
-}
-
-/* A phone that's turned sideways has room to show a hint's bar, but not always its ribbon too. */
-@media (width > 37.5em) {
-  .bar:not(:last-child) {
-    scroll-margin-bottom: calc(var(--room-under-bar, 0px) - var(--ribbon));
-  }
 }
 
 @media (width <= 37.5em) {
