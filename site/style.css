@@ -1,12 +1,26 @@
 @import "stet/look";
 @import "./dock_room.css";
 
-@palette { color: #f6b73c; gray: cool }
-
 /*
- * Sizes are in rem, so every sheet's media queries are in em, and the layout changes when the text
- * needs it to. Only enlarged text makes a window narrower than 20em.
+ * The page has five layouts. Each builds on the ones above it, and a few have a small adjustment
+ * for widths near their ends, which is at the foot of their sheet.
+ *
+ *   Two columns   over 65em      The picture and the cards are beside the puzzle.
+ *   One column    up to 65em     The picture is in the introduction, and the cards come last.
+ *   Compact       up to 45em     The heading, the week and the dock are smaller.
+ *   Upright       up to 37.5em   A bar's tricks are below its rows.
+ *   Large text    under 20em     The tricks, the days and the cards stack.
+ *
+ * The sheet beside each view is for two columns, and each other layout has a sheet here. These load
+ * first, so their selectors begin with `body`, to outweigh the rules that they change. Widths are in
+ * em, like the sizes that they make room for, so the layout changes when the text needs it to.
  */
+@import "./layouts/one_column.css";
+@import "./layouts/compact.css";
+@import "./layouts/upright.css";
+@import "./layouts/large_text.css";
+
+@palette { color: #f6b73c; gray: cool }
 
 /* It's always night here, so the page has one set of colors. */
 :root {
@@ -53,15 +67,6 @@ body {
 
 button {
   touch-action: manipulation;
-}
-
-/* With enlarged text on a phone, a dialog's margins would leave no room for its buttons. */
-@media (width < 20em) {
-  dialog {
-    width: calc(100% - 8px);
-    max-width: none;
-    padding: 0.5rem;
-  }
 }
 
 /*

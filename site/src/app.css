@@ -80,96 +80,3 @@ aside {
   color: var(--text);
   font: italic 1.1rem / 1.35 var(--font-heading);
 }
-
-/*
- * In one column, the picture sits in the corner of the introduction, which leaves a gap for it. The
- * rest of the side goes after the puzzle.
- */
-@media (width <= 65em) {
-  .page {
-    --picture: min(13rem, 40vw);
-
-    grid-template-columns: minmax(0, 1fr);
-    max-width: 48rem;
-  }
-
-  aside {
-    display: contents;
-  }
-
-  main,
-  .picture {
-    grid-area: 2 / 1;
-  }
-
-  .picture {
-    width: var(--picture);
-    margin-left: 0.5rem;
-  }
-
-  .introduction {
-    display: flow-root;
-  }
-
-  .introduction::before {
-    content: "";
-    float: left;
-    width: var(--picture);
-    margin: 0 0.9rem 0.4rem 0;
-    aspect-ratio: 400 / 374;
-  }
-
-  .masthead :global(nav) {
-    order: 1;
-    width: 100%;
-  }
-}
-
-@media (width <= 45em) {
-  .page {
-    gap: 0.75rem;
-    padding: 0.6rem 0.25rem 1rem;
-  }
-
-  .masthead {
-    gap: 0.4rem;
-  }
-
-  h1 {
-    margin-left: 0.5rem;
-    font-size: min(1.6rem, 6.6vw);
-  }
-
-  .introduction {
-    margin-bottom: 0.8rem;
-  }
-
-  .introduction h2 {
-    font-size: 1.25rem;
-    line-height: 1.15;
-  }
-
-  .introduction h2 span {
-    display: block;
-  }
-
-  .introduction .opening {
-    font-size: 1rem;
-  }
-
-  .introduction .advice {
-    clear: left;
-    font-size: 0.87rem;
-  }
-}
-
-@media (width < 20em) {
-  .page {
-    padding-inline: 4px;
-  }
-
-  .introduction::before {
-    float: none;
-    display: block;
-  }
-}

@@ -103,85 +103,6 @@
   white-space: normal;
 }
 
-@media (width <= 45em) {
-  .dock {
-    --foot: 0.25rem;
-
-    gap: 0.3rem;
-    margin-top: 0.6rem;
-    box-shadow: 0 0.5rem 0 0 var(--night), 0 0 8px 2px var(--night);
-    padding: 0.5rem 0.6rem;
-  }
-
-  .message {
-    font-size: 0.87rem;
-  }
-
-  .ending {
-    font-size: 0.95rem;
-  }
-
-  .edits button {
-    width: 2.2rem;
-    padding: 0;
-  }
-}
-
-/* Buttons are larger under a finger, and a second row would cover a bar on a sideways phone. */
-@media (pointer: coarse) and (width > 45em) {
-  .buttons > button,
-  .edits button {
-    padding-inline: 0.45rem;
-  }
-
-  .edits button {
-    min-width: 2.75rem;
-  }
-}
-
-/* On the narrowest phones, this saves a third row. */
-@media (width < 22.5em) {
-  .buttons > button {
-    padding-inline: 0.25rem;
-  }
-}
-
-/* Beside the picture, the buttons have room for one row only if the edits go by their icons. */
-@media (65em < width <= 71.25em) {
-  .edits span {
-    display: none;
-  }
-}
-
-/* On an upright phone, the endings have a row of their own, and Undo stays where it was. */
-@media (width <= 37.5em) {
-  .endings {
-    flex-wrap: wrap;
-    order: -1;
-    width: 100%;
-  }
-
-  .endings button {
-    flex: 1;
-  }
-}
-
-/* With enlarged text on a phone, the words need the whole width. */
-@media (width < 20em) {
-  .dock {
-    padding-inline: 0.3rem;
-  }
-
-  .message {
-    flex-wrap: wrap;
-    gap: 0.3rem;
-  }
-
-  .message > a {
-    max-width: 100%;
-  }
-}
-
 /* On paper, it would cover a bar. */
 @media print {
   .dock {

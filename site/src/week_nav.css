@@ -66,36 +66,3 @@ a:hover {
   --pane: var(--dancer);
   box-shadow: 0 0 12px color-mix(in srgb, var(--dancer) 60%, transparent);
 }
-
-@media (width <= 45em) {
-  nav {
-    gap: 0;
-  }
-
-  .weeks {
-    font-size: 0.8rem;
-  }
-
-  .step {
-    width: 1.5rem;
-  }
-
-  .night {
-    width: min(2.9rem, 9.6vw);
-  }
-}
-
-@media (width < 20em) {
-  .weeks {
-    overflow-wrap: anywhere;
-  }
-
-  .days {
-    flex-wrap: wrap;
-    justify-content: center;
-  }
-
-  .night {
-    width: 2rem;
-  }
-}

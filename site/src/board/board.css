@@ -63,25 +63,3 @@
     ".      ribbon .      ."
     / var(--side) minmax(0, 1fr) var(--total) 13rem;
 }
-
-@media (width <= 37.5em) {
-  .bar {
-    --side: 2.1rem;
-    --total: 2.1rem;
-
-    grid-template:
-      "dancer dancer dancer"
-      "number floor  ."
-      "broom  broom  broom"
-      ".      ribbon ."
-      / var(--side) minmax(0, 1fr) var(--total);
-  }
-}
-
-/* The sides give way, which leaves each beat 24 px even at 320 px with text of twice the size. */
-@media (width < 20em) {
-  .bar {
-    --side: min(2.1rem, 11.5vw);
-    --total: 1.9rem;
-  }
-}

@@ -206,38 +206,3 @@
 .total.clashing b {
   text-decoration: underline wavy 1px;
 }
-
-@media (width <= 37.5em) {
-  .beat {
-    aspect-ratio: 1 / 1.12;
-  }
-
-  .beat::before {
-    top: 3px;
-    left: 5px;
-    font-size: 0.5rem;
-  }
-
-  .total b {
-    font-size: 1.25rem;
-  }
-
-  .total small {
-    font-size: 0.55rem;
-  }
-}
-
-/* However narrow it gets, a beat stays as tall as a total. */
-@media (width < 20em) {
-  .beat {
-    width: 100%;
-    min-height: 2rem;
-  }
-}
-
-/* By now a beat's number is well above its mark, so the mark can fill more of the width. */
-@media (width < 14em) {
-  .beat:not(.printed) .tile::after {
-    transform: scale(1.45);
-  }
-}

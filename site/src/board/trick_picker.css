@@ -110,43 +110,3 @@
   stroke-width: 1.8;
   stroke-linecap: round;
 }
-
-/* On an upright phone, the tricks go below the reply, and leave half of the width to any ribbon. */
-@media (width <= 37.5em) {
-  .tricks {
-    z-index: 1;
-    grid-area: 4 / 1 / 5 / -1;
-    grid-template-columns: repeat(4, 1fr);
-    align-content: start;
-    padding: 0.45rem 0.3rem 0;
-  }
-
-  .tricks[data-ribbon] {
-    grid-template-columns: 1fr 1fr;
-    gap: 4px;
-    width: calc((100% + var(--side) - var(--total)) / 2);
-    margin-bottom: var(--ribbon);
-    padding: 0.45rem 0.2rem 0.2rem;
-  }
-
-  .tricks[data-ribbon="first"] {
-    justify-self: end;
-    width: calc((100% - var(--side) + var(--total)) / 2);
-  }
-
-  .trick {
-    height: 2.3rem;
-    gap: 0.2rem;
-    font-size: 0.78rem;
-  }
-}
-
-@media (width < 20em) {
-  .tricks {
-    grid-template-columns: 1fr 1fr;
-  }
-
-  .tricks[data-ribbon] {
-    grid-template-columns: 1fr;
-  }
-}

@@ -73,9 +73,3 @@
   stroke: var(--text);
   stroke-width: 3;
 }
-
-@media (width < 20em) {
-  .cards {
-    grid-template-columns: minmax(0, 1fr);
-  }
-}

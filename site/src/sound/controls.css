@@ -36,20 +36,3 @@
   justify-content: center;
   gap: 0.25rem;
 }
-
-@media (width < 20em) {
-  .segmented button {
-    padding-inline: 0.4rem;
-  }
-
-  /* It's taller than the floor beside it, and mustn't push the rows apart. */
-  .bar-button {
-    width: 100%;
-    height: 1.4rem;
-    margin-block: -0.5rem;
-  }
-
-  .bar-button :global(svg) {
-    width: 0.4rem;
-  }
-}

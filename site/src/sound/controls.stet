@@ -22,7 +22,7 @@ pub view ListenButton() {
 }
 
 pub view EncoreButton() {
-  <button on.click={playback.toggle(:finale)}>
+  <button class="encore" on.click={playback.toggle(:finale)}>
     <Icon name={icons.music}/>
     if playback.playing == :finale { "Enough" } else { "Encore" }
   </button>
