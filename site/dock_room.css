@@ -27,14 +27,17 @@ html {
 
 /*
  * The dock's own buttons can never clear it, and focusing one would scroll the board away. So while
- * one has the focus, the room is kept by the bars, which are all that's scrolled to then.
+ * one has the focus, the room is kept by the bars, which are all that's scrolled to then. They're
+ * told by a variable, since a selector from here to them slows every change in the dock.
  */
 html:has(.dock :focus) {
+  --room-under-bar: var(--dock-room);
+
   scroll-padding-bottom: 0;
 }
 
-html:has(.dock :focus) .bar {
-  scroll-margin-bottom: var(--dock-room);
+.bar {
+  scroll-margin-bottom: var(--room-under-bar, 0px);
 }
 
 /*
@@ -43,10 +46,6 @@ html:has(.dock :focus) .bar {
  */
 @media (width > 37.5em) {
   .bar:not(:last-child) {
-    scroll-margin-bottom: calc(0px - var(--ribbon));
-  }
-
-  html:has(.dock :focus) .bar:not(:last-child) {
-    scroll-margin-bottom: calc(var(--dock-room) - var(--ribbon));
+    scroll-margin-bottom: calc(var(--room-under-bar, 0px) - var(--ribbon));
   }
 }

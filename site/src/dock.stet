@@ -132,14 +132,14 @@ view Message() {
       <Icon name={icons.x}/>
     </button>
   } else {
-    // A new key draws the words anew, so that a screen reader says them even if they're the same.
-    <Status key={(game.is_trying, remark.checks_in_a_row)}/>
+    <Status/>
   }
 }
 
 // A count or a refusal goes beside a clash's words, and never in their place.
 view Status() {
-  <p>
+  // A new key draws the words anew, so that a screen reader says them even if they're the same.
+  <p key={(game.is_trying, remark.checks_made)}>
     if remark.wrong_count is some(count) { <b class="count">{words.report_count(count)}</b> }
     if remark.refused is some(place) { <b>"{words.refusal(place, game.work.ink())} "</b> }
     if game.sheet.first_clash() is some((bar, clash)) {

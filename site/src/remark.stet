@@ -3,16 +3,16 @@
 import ./game
 import ./rules/sheet { Place }
 
-type Remark = hint | count(checks_in_a_row: Int) | refusal(place: Place)
+type Remark = hint | count | refusal(place: Place)
 
 var latest: Remark? = none
 
 // These two are worked out from the marks that are showing, so they can't be out of date.
 pub live hint = if @latest == :hint { game.next_hint() } else { none }
-pub live wrong_count = if @latest is some(:count(_)) { game.count_wrong_marks() } else { none }
+pub live wrong_count = if @latest == :count { game.count_wrong_marks() } else { none }
 
 // This tells one check from the next, even if the count is the same.
-pub live checks_in_a_row = if @latest is some(:count(checks)) { checks } else { 0 }
+pub var checks_made = 0
 
 pub live refused: Place? = if @latest is some(:refusal(place)) { place } else { none }
 
@@ -29,7 +29,9 @@ pub fn put_hint_away() {
 }
 
 pub fn check() {
-  if not game.is_trying { @latest = :count(@checks_in_a_row + 1) }
+  if game.is_trying { return }
+  @latest = :count
+  @checks_made += 1
 }
 
 pub fn refuse(place: Place) { @latest = :refusal(place) }
@@ -38,5 +40,5 @@ pub fn clear() { @latest = none }
 
 // A count is still right after a move that changes nothing, so it's the one remark that stays.
 pub fn clear_unless_count() {
-  if @latest is not some(:count(_)) { clear() }
+  if @latest != :count { clear() }
 }
