@@ -1,5 +1,5 @@
 import test_tabs { css, open_tab, role }
-import ./player { beat, fill_bar, row, solve_monday, trick }
+import ./player { beat, click_all, fill_bar, monday, row, solve_monday, trick }
 
 with test_tabs
 
@@ -56,6 +56,19 @@ test "the right hits and tricks solve the night, which then can't be spoiled" {
   expect row(tab, 1, "dancer") == "Xx?X??x?"
   tab.click("On to Tuesday")
   expect tab.address() == "/?week=1&day=tuesday"
+}
+
+test "README.md's example solves the first night with its last click" {
+  tab = open_tab(monday)
+  click_all(tab, [beat(1, "dancer", 2), beat(1, "broom", 2)])
+  click_all(tab, [trick(1, "echo"), beat(1, "broom", 5), beat(1, "dancer", 7)])
+  expect row(tab, 2, "dancer") == "x??X????"
+  click_all(tab, [5, 8].map(it => beat(2, "dancer", it)))
+  click_all(tab, [1, 4, 5, 8].map(it => beat(2, "broom", it)))
+  tab.click(trick(2, "reverse"))
+  expect not tab.has_text(role(:status), "Solved!")
+  tab.click(beat(2, "dancer", 6))
+  expect tab.has_text(role(:status), "Solved!") and tab.count(css(".music")) == 1
 }
 
 test "the right hits with a wrong trick don't" {
